@@ -1,0 +1,24 @@
+// Helpers for the tests that run the real server on a simulated network, disk and clock. The clock
+// starts on 2027-03-01, just after 09:00 UTC.
+import json
+import server/scenarios { Reply, TestClient, anonymous, as_user }
+import ./main
+
+pub fn with_server(scene: fn()) {
+  scenarios.run(main.main, settings: ["ADMIN_NAME=admin", "ADMIN_PASSWORD=admin password"], scene)
+}
+
+pub fn log_in(name: Str) -> TestClient {
+  login = json.object().put("name", name).put("password", "{name} password").finish()
+  as_user(name).with_login(anonymous().post("/login", login))
+}
+
+pub fn add_station(
+  coordinator: TestClient,
+  code: Str,
+  zone: Str = "UTC",
+  bucket: Int = 2,
+) -> Reply {
+  station = json.object().put("code", code).put("name", "Gauge at {code}").put("time_zone", zone)
+  coordinator.post("/stations", station.put("bucket_tenths_mm", bucket).finish())
+}

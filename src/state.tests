@@ -1,0 +1,25 @@
+// These tests break each rule in `State.rules` on purpose. The routes never do, so nothing else
+// would notice if a rule were weakened or removed.
+
+const kew = Station { name: "Kew", zone_name: "Europe/London", bucket: 2, added_at: Moment.epoch() }
+
+// Returns the rule that refuses this edit of a State that has the station "kew", or "" if none
+// does.
+fn broken_rule(make_edit: fn(edit State)) -> Text {
+  var before = State {}
+  before.stations.put("kew", kew)
+  var after = copy before, tx = saved_state.fake_tx("ann", Moment.epoch())
+  make_edit(edit after)
+  saved_state.run_rules(before, after, edit tx)
+  broken = tx.broken_rule else return ""
+  "{broken.text()}"
+}
+
+test "a station keeps its bucket size and its time zone" {
+  rule = "a station keeps its bucket size and its time zone"
+  expect broken_rule(state => state.stations.put("kew", Station { ..kew, name: "Kew Gardens" }))
+    == ""
+  expect broken_rule(state => state.stations.put("kew", Station { ..kew, bucket: 5 })) == rule
+  expect broken_rule(state => state.stations.put("kew", Station { ..kew, zone_name: "UTC" }))
+    == rule
+}
