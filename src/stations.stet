@@ -4,6 +4,7 @@ import json { Json }
 import tzdata
 import server/http { Created, Reply, Request, Response, SignedIn }
 import server/verbs { Verbs }
+import ./days
 import ./state { database }
 import ./station { Bucket, Code, Name, Station }
 
@@ -13,14 +14,19 @@ pub fn add_routes(edit router: http.Router<Text>) { router.write("POST /stations
 
 data StationJson is Json { code: Code, name: Name, time_zone: Text, bucket_tenths_mm: Bucket }
 
-fn add(caller: SignedIn<Text>, request: Request, new: StationJson) -> Response {
-  if tzdata.load(new.time_zone) is none {
-    fail error.with_field(
-      error.bad_request("must be an IANA name, such as Europe/London"),
-      "time_zone",
-    )
+fn check_zone(name: Str, now: Moment) {
+  zone = tzdata.load(name) else fail bad_zone("must be an IANA name, such as Europe/London")
+  if not days.has_regular_year(zone, now) {
+    fail bad_zone("has days that don't last 23, 24 or 25 hours")
   }
+}
 
+fn bad_zone(take reason: error.Sentence) -> error.Error {
+  error.with_field(error.bad_request(reason), "time_zone")
+}
+
+fn add(caller: SignedIn<Text>, request: Request, new: StationJson) -> Response {
+  check_zone(new.time_zone, Clock.now())
   database.write(request, caller, (state, tx) => {
     if state.stations.has(new.code) { fail error.conflict("that code is in use", code: "taken") }
     if state.stations.size() >= max_stations {

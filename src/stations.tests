@@ -14,14 +14,18 @@ test "a coordinator adds a station, and its code stays taken after a crash" with
   })
 }
 
-test "a station needs a plain code, a known zone and a bucket that holds something" with scenarios {
+test "a station needs a plain code, a zone with regular days and a bucket that holds something"
+    with scenarios {
   with_server(() => {
     admin = log_in("admin")
     for code in ["", "Kew", "a/b", "-a", "a".repeat(41)[..]] {
       expect add_station(admin, code).text_at("field") == "code"
     }
 
-    expect add_station(admin, "kew", "Europe/Kew").text_at("field") == "time_zone"
+    for zone in ["Europe/Kew", "", "Australia/Lord_Howe"] {
+      expect add_station(admin, "kew", zone).text_at("field") == "time_zone"
+    }
+
     for bucket in [-1, 0, 1_001] {
       expect add_station(admin, "kew", bucket: bucket).text_at("field") == "bucket_tenths_mm"
     }
