@@ -24,8 +24,19 @@ pub fn Day.hour_start(self, hour: Int) -> Moment { @start + 1h * hour }
 // Returns the hour that `moment` falls in.
 pub fn Day.hour_of(self, moment: Moment) -> Int {
   require @has(moment)
+  claim 0 <= result < @hour_count
+
+  // It's in that hour, and in no other.
+  claim every hour in 0..@hour_count {
+    (@start + 1h * hour <= moment < @start + 1h * (hour + 1)) == (hour == result)
+  }
 
   (moment - @start) / 1h
+}
+
+// Whether the zone's clocks show exactly 9:00:00 on `date` at `moment`.
+spec fn is_nine_am(zone: Zone, moment: Moment, date: Date) -> Bool {
+  zone.shows(moment, LocalTime { date, time: TimeOfDay { hour: 9, minute: 0, second: 0, ms: 0 } })
 }
 
 // Returns none if the clocks skip 9 a.m. on that date, or show it twice.
@@ -37,11 +48,27 @@ fn nine_am_on(zone: Zone, date: Date) -> Moment? {
 // Returns the observation day that carries `date`. Returns none if a change of the clocks keeps it
 // from lasting 23, 24 or 25 hours, or if it would begin before the year 0.
 pub fn ending_on(zone: Zone, date: Date) -> Day? {
+  claim if result is some(day) { day.date == date }
+  claim if result is some(day) and 1 < date.year < 9999 {
+    date.plus_days(-1) is some(eve)
+      and is_nine_am(zone, day.start, eve)
+      and is_nine_am(zone, day.end, date)
+  }
+
   start = try nine_am_on(zone, try date.plus_days(-1))
   end = try nine_am_on(zone, date)
   hour_count = try HourCount.of((end - start) / 1h)
   if end - start != 1h * hour_count { return none }
   Day { date, start, end, hour_count }
+}
+
+// No tip can fall between one day and the next, or in both. One at exactly 9:00 is in the later.
+pub proof fn days_meet(zone: Zone, date: Date) {
+  claim if ending_on(zone, date) is some(day)
+      and date.plus_days(-1) is some(eve)
+      and ending_on(zone, eve) is some(earlier) {
+    earlier.end == day.start and day.has(day.start) and not earlier.has(day.start)
+  }
 }
 
 // Returns the date of the observation day in which `moment` falls, or none after the year 9999.
@@ -52,6 +79,10 @@ pub fn date_at(zone: Zone, moment: Moment) -> Date? {
 
 // Returns the observation day in which `moment` falls, or none if `ending_on` has no such day.
 pub fn containing(zone: Zone, moment: Moment) -> Day? {
+  claim if result is some(day) {
+    day.start <= moment < day.end and ending_on(zone, day.date) == day
+  }
+
   day = try ending_on(zone, try date_at(zone, moment))
   if day.has(moment) { day } else { none }
 }

@@ -1,0 +1,21 @@
+import time
+import tzdata
+
+fn london_day(date: Str) -> Day {
+  london = tzdata.load("Europe/London") else panic("no such zone")
+  days.ending_on(london, time.Date.parse(date) else panic("not a date")) else panic("no such day")
+}
+
+test "each tip adds a bucket to its own hour, and to the day" {
+  day = london_day("2026-10-25")
+  tips = [day.end - 1us, day.start, day.start + 1h, day.start + 1h - 1us]
+  totals = add_up(day, tips, 2)
+  expect totals.hours.map(total => total.tenths_mm) == [4, 2] + List.filled(22, 0) + [2]
+  expect totals.whole == Total { start: day.start, end: day.end, tips: 4, tenths_mm: 8 }
+}
+
+test "a dry day still has all its hours" {
+  totals = add_up(london_day("2026-03-29"), [], 5)
+  expect totals.hours.map(total => total.tenths_mm) == List.filled(23, 0)
+  expect totals.whole.tenths_mm == 0
+}
