@@ -9,12 +9,14 @@ import server/http
 import server/members
 import server/saved_state
 import ./accounts
+import ./keys
 import ./state { database }
 import ./stations
 
 fn add_routes(edit router: http.Router<Text>) {
   accounts.add_routes(edit router)
   stations.add_routes(edit router)
+  keys.add_routes(edit router)
   router.health("/healthz", () => true)
 }
 
@@ -26,7 +28,7 @@ fn main() {
   system.private_file_modes()  // so that this machine's other users can't read what it saves
   host = settings.host("HOST") else "127.0.0.1"
   port = settings.port("PORT") else 8080
-  http_config = http.Config { max_body: 65_536, logged_params: ["code"] }
+  http_config = http.Config { max_body: 65_536, logged_params: ["code", "id"] }
 
   // A browser's event streams and download links can only sign in with a cookie.
   options = saved_state.Options { members: members.Options { token_transport: :cookie } }

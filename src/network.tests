@@ -22,3 +22,9 @@ pub fn add_station(
   station = json.object().put("code", code).put("name", "Gauge at {code}").put("time_zone", zone)
   coordinator.post("/stations", station.put("bucket_tenths_mm", bucket).finish())
 }
+
+// Returns a client that signs in with a new key of this station's.
+pub fn logger_for(coordinator: TestClient, code: Str) -> TestClient {
+  key = coordinator.post("/stations/{code}/keys", `{"label":"logger"}`).text_at("key")
+  as_user("{code} logger").with_header("authorization", "Bearer {key}")
+}

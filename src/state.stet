@@ -1,4 +1,5 @@
 // The stored data, and the rules that every change to it has to pass.
+import error
 import server/saved_state { Tx }
 import server/store
 import ./station { Station }
@@ -10,6 +11,11 @@ pub type State {
 pub State is store.Tables
 
 pub const database = saved_state.Database<State>.new()
+
+// Fails with 404 if there's no such station.
+pub fn State.station(self, code: Str) -> Station {
+  @stations.get(code) else fail error.not_found("there's no such station")
+}
 
 pub State is saved_state.Stored {
   keeps_members = true

@@ -10,9 +10,25 @@ import ./station { Bucket, Code, Name, Station }
 
 const max_stations = 2_000
 
-pub fn add_routes(edit router: http.Router<Text>) { router.write("POST /stations", add) }
+pub fn add_routes(edit router: http.Router<Text>) {
+  router.read("GET /stations", list)
+  router.write("POST /stations", add)
+}
 
 data StationJson is Json { code: Code, name: Name, time_zone: Text, bucket_tenths_mm: Bucket }
+
+data StationList is Json { stations: List<StationJson> }
+
+fn list(_: SignedIn<Text>, request: Request) -> StationList {
+  database.read(request, state => {
+    stations = state.stations.all().map(row => {
+      Station { name, zone_name, bucket, .. } = row.value()
+      StationJson { code: row.key(), name, time_zone: zone_name, bucket_tenths_mm: bucket }
+    })
+
+    StationList { stations }
+  })
+}
 
 fn check_zone(name: Str, now: Moment) {
   zone = tzdata.load(name) else fail bad_zone("must be an IANA name, such as Europe/London")

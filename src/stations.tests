@@ -11,6 +11,8 @@ test "a coordinator adds a station, and its code stays taken after a crash" with
     kill()
     start([])
     expect add_station(admin, "kew").text_at("error") == "taken"
+    expect admin.get("/stations").json_at("stations")
+      == `[{"code":"kew","name":"Gauge at kew","time_zone":"Europe/London","bucket_tenths_mm":2}]`
   })
 }
 
