@@ -28,3 +28,22 @@ pub fn logger_for(coordinator: TestClient, code: Str) -> TestClient {
   key = coordinator.post("/stations/{code}/keys", `{"label":"logger"}`).text_at("key")
   as_user("{code} logger").with_header("authorization", "Bearer {key}")
 }
+
+// Adds a station, and returns its logger.
+pub fn set_up_station(
+  coordinator: TestClient,
+  code: Str,
+  zone: Str = "UTC",
+  bucket: Int = 2,
+) -> TestClient {
+  expect add_station(coordinator, code, zone, bucket).status() == 201
+  logger_for(coordinator, code)
+}
+
+pub fn post_tips(logger: TestClient, timestamps: [Text]) -> Reply {
+  logger.post("/tips", json.object().put("tips", timestamps).finish())
+}
+
+pub fn tenths_on(coordinator: TestClient, code: Str, date: Str) -> Int {
+  coordinator.get("/stations/{code}/days/{date}").int_at("total.tenths_mm")
+}

@@ -1,11 +1,16 @@
 // The stored data, and the rules that every change to it has to pass.
 import error
+import server/api_keys
 import server/saved_state { Tx }
 import server/store
 import ./station { Station }
 
+// A tip is nothing but its key, so a gauge can't have two with the same timestamp.
+pub data Tip {}
+
 pub type State {
-  pub stations: store.Table<Text, Station> = store.Table(),  // by code
+  pub stations: store.Table<Text, Station> = store.Table(),                  // by code
+  pub tips: store.Table<(Text, Moment), Tip, store.OnDisk> = store.Table(),  // by code and time
 }
 
 pub State is store.Tables
@@ -22,7 +27,7 @@ pub State is saved_state.Stored {
 
   fn rules(before: State, after: State, edit tx: Tx) {
     // A new table won't compile until it's listed here.
-    State { stations } = after
+    State { stations, tips } = after
 
     gauges_are_fixed = stations.all_changes(before.stations, (_, was, now) => match (was, now) {
       (some(a), some(b)) => a.bucket == b.bucket and a.zone_name == b.zone_name
@@ -30,5 +35,16 @@ pub State is saved_state.Stored {
     })
 
     tx.guard_rule("a station keeps its bucket size and its time zone", gauges_are_fixed)
+
+    tips_are_kept = tips.all_old_rows(before.tips, _ => false)
+    tx.guard_rule("a saved tip is never removed", tips_are_kept)
+
+    own_tips = tips.all_changes(before.tips, ((code, _), _, _) => is_made_by_logger_of(tx, code))
+    tx.guard_rule("only a station's own logger adds its tips", own_tips)
   }
+}
+
+fn is_made_by_logger_of(tx: Tx, code: Str) -> Bool {
+  key_id = tx.caller_id.strip_prefix("key:") else return false
+  api_keys.list(tx.members, :team(code)).any(key => key.id == key_id)
 }

@@ -3,11 +3,12 @@
 
 const kew = Station { name: "Kew", zone_name: "Europe/London", bucket: 2, added_at: Moment.epoch() }
 
-// Returns the rule that refuses this edit of a State that has the station "kew", or "" if none
+// Returns the rule that refuses this edit of a State that has "kew" and one tip, or "" if none
 // does.
 fn broken_rule(make_edit: fn(edit State)) -> Text {
   var before = State {}
   before.stations.put("kew", kew)
+  before.tips.put(("kew", Moment.epoch()), Tip {})
   var after = copy before, tx = saved_state.fake_tx("ann", Moment.epoch())
   make_edit(edit after)
   saved_state.run_rules(before, after, edit tx)
@@ -22,4 +23,14 @@ test "a station keeps its bucket size and its time zone" {
   expect broken_rule(state => state.stations.put("kew", Station { ..kew, bucket: 5 })) == rule
   expect broken_rule(state => state.stations.put("kew", Station { ..kew, zone_name: "UTC" }))
     == rule
+}
+
+test "a saved tip is never removed" {
+  expect broken_rule(state => state.tips.remove(("kew", Moment.epoch())))
+    == "a saved tip is never removed"
+}
+
+test "only a station's own logger adds its tips" {
+  expect broken_rule(state => state.tips.put(("kew", Moment.epoch() + 1s), Tip {}))
+    == "only a station's own logger adds its tips"
 }

@@ -1,0 +1,115 @@
+import tasks
+import server/scenarios { Reply, TestClient, anonymous, power_loss, start }
+import ./network { log_in, logger_for, post_tips, set_up_station, tenths_on, with_server }
+
+test "tips go to their own hour and day, in a day of 25 hours" with scenarios {
+  with_server(() => {
+    admin = log_in("admin")
+    logger = set_up_station(admin, "kew", "Europe/London", 2)
+    receipt = post_tips(logger, [
+      "2026-10-25T09:00:00Z",
+      "2026-10-25T08:59:59.999999Z",
+      "2026-10-25T01:30:00+00:00",
+      "2026-10-25T01:30:00+01:00",
+      "2026-10-24T09:00:00+01:00",
+      "2026-10-24T08:59:59+01:00",
+    ])
+
+    expect receipt.body == `{"station":"kew","added":6,"duplicates":0}`
+    day = admin.get("/stations/kew/days/2026-10-25")
+    expect day.json_at("total")
+      == `{"start":"2026-10-24T09:00:00+01:00","end":"2026-10-25T09:00:00+00:00","tips":4,"tenths_mm":8}`
+    expect day.int_at("hours.size") == 25
+    for hour in 0..25 {
+      expect day.int_at("hours.{hour}.tenths_mm") == if hour is 0 | 16 | 17 | 24 { 2 } else { 0 }
+    }
+
+    expect tenths_on(admin, "kew", "2026-10-24") == 2 and tenths_on(admin, "kew", "2026-10-26") == 2
+  })
+}
+
+test "a tip counts once, however it's written and whichever key sends it" with scenarios {
+  with_server(() => {
+    admin = log_in("admin")
+    logger = set_up_station(admin, "kew")
+    noon = "2027-02-01T12:00:00Z"
+    expect post_tips(logger, [noon, noon]).body == `{"station":"kew","added":1,"duplicates":1}`
+
+    respelled: List<Text> = ["2027-02-01T13:00:00+01:00", "2027-02-01 12:00:00.000Z"]
+    expect post_tips(logger_for(admin, "kew"), respelled).int_at("duplicates") == 2
+    expect tenths_on(admin, "kew", "2027-02-02") == 2
+
+    // A microsecond later is another tip, and so is the same moment at another gauge.
+    expect post_tips(logger, ["2027-02-01T12:00:00.000001Z"]).int_at("added") == 1
+    expect post_tips(set_up_station(admin, "kew-2", bucket: 5), [noon]).int_at("added") == 1
+    expect tenths_on(admin, "kew", "2027-02-02") == 4
+      and tenths_on(admin, "kew-2", "2027-02-02") == 5
+  })
+}
+
+test "one bad tip refuses the whole request" with scenarios {
+  with_server(() => {
+    admin = log_in("admin")
+    logger = set_up_station(admin, "apia", "Pacific/Apia")
+    good = "2027-02-01T12:00:00+13:00"
+    expect post_tips(logger, [good, "2027-02-01T12:30:00"]).text_at("field") == "tips[1]"
+    expect post_tips(logger, [good, "2027-03-01T09:16:00Z"]).text_at("error") == "future_tip"
+    expect post_tips(logger, [good, "2011-12-29T12:00:00-10:00"]).text_at("error")
+      == "irregular_day"
+    expect tenths_on(admin, "apia", "2027-02-02") == 0
+    expect admin.get("/stations/apia/days/2011-12-30").text_at("error") == "irregular_day"
+
+    // In UTC, this one's day would begin before the year 0.
+    utc_logger = set_up_station(admin, "kew")
+    expect post_tips(utc_logger, [good, "0000-01-01T00:00:00Z"]).text_at("error") == "irregular_day"
+
+    // A logger's clock may be a little fast.
+    expect post_tips(logger, [good, "2027-03-01T09:14:00Z"]).int_at("added") == 2
+  })
+}
+
+test "only a logger whose key is live sends tips, and it can't read totals" with scenarios {
+  with_server(() => {
+    admin = log_in("admin")
+    logger = set_up_station(admin, "kew")
+    expect logger.get("/stations/kew/days/2027-02-02").status() == 401
+
+    id = admin.get("/stations/kew/keys").text_at("keys.0.id")
+    expect admin.delete("/stations/kew/keys/{id}").status() == 204
+    for client in [logger, admin, anonymous()] {
+      expect post_tips(client, ["2027-02-01T12:00:00Z"]).status() == 401
+    }
+  })
+}
+
+// Three batches of two tips, each of which shares one with the next.
+fn post_batch(logger: TestClient, batch: Int) -> Reply {
+  post_tips(logger, ["2027-02-01T12:0{batch}:00Z", "2027-02-01T12:0{batch + 1}:00Z"])
+}
+
+test "overlapping batches that arrive together count each tip once" with scenarios {
+  with_server(() => {
+    admin = log_in("admin")
+    logger = set_up_station(admin, "kew", bucket: 1)
+    replies = simulate(only: [], () => tasks.map_index(3, batch => post_batch(logger, batch)))
+    expect replies.sum(reply => reply.int_at("added")) == 4
+    expect tenths_on(admin, "kew", "2027-02-02") == 4
+  })
+}
+
+test "whatever fails, an acknowledged tip is kept and a retry doesn't count it twice"
+    with scenarios {
+  with_server(() => {
+    admin = log_in("admin")
+    logger = set_up_station(admin, "kew", bucket: 1)
+    replies = simulate(() => tasks.map_index(3, batch => post_batch(logger, batch)))
+    power_loss()
+    start([])
+    for batch, reply in replies {
+      if reply.end is :status(200) { expect post_batch(logger, batch).int_at("added") == 0 }
+    }
+
+    for batch in 0..3 { expect post_batch(logger, batch).status() == 200 }
+    expect tenths_on(admin, "kew", "2027-02-02") == 4
+  })
+}
