@@ -1,9 +1,11 @@
 // The routes by which a station's logger sends its tips. Its key says which station it is.
 import error
 import json { Json }
+import multipart
 import server/api_keys
 import server/http { Request, Response, SignedIn }
 import server/verbs { Verbs }
+import ./logger_file
 import ./state { database }
 import ./tips
 
@@ -11,13 +13,21 @@ import ./tips
 const options = http.Options { caller_kinds: ["team_key"], max_body: 2_000_000, slow: :finish }
 
 pub fn add_routes(edit router: http.Router<Text>) {
-  router.with(options, group => group.write("POST /tips", post))
+  router.with(options, group => {
+    group.write("POST /tips", post)
+    group.write("POST /uploads", upload)
+  })
 }
 
 data PostedTips is Json { tips: List<Moment> }
 
 fn post(logger: SignedIn<Text>, request: Request, posted: PostedTips) -> Response {
   save(logger, request, posted.tips)
+}
+
+fn upload(logger: SignedIn<Text>, request: Request, form: multipart.Form) -> Response {
+  [file] = form.files else fail error.bad_request("send exactly one file", code: "bad_file")
+  save(logger, request, logger_file.read_tips(file.content))
 }
 
 data Receipt is Json { station: Text, added: Int, duplicates: Int }

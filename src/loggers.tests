@@ -1,6 +1,8 @@
 import tasks
 import server/scenarios { Reply, TestClient, anonymous, power_loss, start }
-import ./network { log_in, logger_for, post_tips, set_up_station, tenths_on, with_server }
+import ./network {
+  log_in, logger_for, post_tips, set_up_station, tenths_on, upload_files, with_server,
+}
 
 test "tips go to their own hour and day, in a day of 25 hours" with scenarios {
   with_server(() => {
@@ -111,5 +113,32 @@ test "whatever fails, an acknowledged tip is kept and a retry doesn't count it t
 
     for batch in 0..3 { expect post_batch(logger, batch).status() == 200 }
     expect tenths_on(admin, "kew", "2027-02-02") == 4
+  })
+}
+
+test "a file adds only the tips that weren't posted live or uploaded before" with scenarios {
+  with_server(() => {
+    admin = log_in("admin")
+    logger = set_up_station(admin, "kew")
+    _ = post_tips(logger, ["2027-02-01T12:00:00Z"])
+    file = "timestamp\n2027-02-01T12:00:00Z\n2027-02-01T12:05:00Z\n2027-02-02T09:00:00Z\n"
+    expect upload_files(logger, [file]).body == `{"station":"kew","added":2,"duplicates":1}`
+    expect upload_files(logger, [file]).body == `{"station":"kew","added":0,"duplicates":3}`
+    expect tenths_on(admin, "kew", "2027-02-02") == 4 and tenths_on(admin, "kew", "2027-02-03") == 2
+  })
+}
+
+test "an upload is one file, which may be empty, and a bad one saves nothing" with scenarios {
+  with_server(() => {
+    admin = log_in("admin")
+    logger = set_up_station(admin, "kew")
+    good = "2027-02-01T12:00:00Z\n"
+    expect upload_files(logger, [""]).int_at("added") == 0
+    expect upload_files(logger, []).status() == 400
+    expect upload_files(logger, [good, good]).status() == 400
+    expect upload_files(logger, ["{good}noon\n"]).text_at("message").starts_with("line 2:")
+    expect upload_files(logger, [good.repeat(20_001)]).status() == 413
+    expect upload_files(admin, [good]).status() == 401
+    expect tenths_on(admin, "kew", "2027-02-02") == 0
   })
 }

@@ -1,6 +1,7 @@
 // Helpers for the tests that run the real server on a simulated network, disk and clock. The clock
 // starts on 2027-03-01, just after 09:00 UTC.
 import json
+import multipart
 import server/scenarios { Reply, TestClient, anonymous, as_user }
 import ./main
 
@@ -46,4 +47,11 @@ pub fn post_tips(logger: TestClient, timestamps: [Text]) -> Reply {
 
 pub fn tenths_on(coordinator: TestClient, code: Str, date: Str) -> Int {
   coordinator.get("/stations/{code}/days/{date}").int_at("total.tenths_mm")
+}
+
+pub fn upload_files(logger: TestClient, files: [Str]) -> Reply {
+  parts = files.map(file => multipart.Part.file("file", "tips.csv", "text/csv", file))
+  form = multipart.encode(parts)
+  logger.with_header("content-type", form.content_type)
+    .call_with_bytes("POST", "/uploads", form.body)
 }
