@@ -11,6 +11,7 @@ import server/saved_state
 import server/saved_state_disk
 import ./accounts
 import ./keys
+import ./live
 import ./loggers
 import ./reports
 import ./state { database }
@@ -22,6 +23,7 @@ fn add_routes(edit router: http.Router<Text>) {
   keys.add_routes(edit router)
   loggers.add_routes(edit router)
   reports.add_routes(edit router)
+  live.add_routes(edit router)
   router.health("/healthz", () => true)
 }
 

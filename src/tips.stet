@@ -64,6 +64,10 @@ pub fn first(state: State, code: Str) -> Moment? {
   state.tips.all().under(code).limit(1).keys().first()?.1
 }
 
+pub fn last(state: State, code: Str) -> Moment? {
+  state.tips.all().under(code).reversed().limit(1).keys().first()?.1
+}
+
 // Totals are worked out from the tips each time, so none can be stale.
 pub fn totals_for(state: State, code: Str, bucket: Bucket, day: Day) -> DayTotals {
   keys = state.tips.all().from((code, day.start)).before((code, day.end)).keys()

@@ -1,0 +1,58 @@
+import server/scenarios { anonymous }
+import ./network { log_in, post_tips, set_up_station, with_server }
+
+// The text of each of the page's table rows, with a space between its cells.
+fn rows_in(html: Str) -> List<Text> {
+  html.split_text("<th scope=\"row\">").list()[1..].map(row => {
+    pieces = row.cut_text("</tr>").0.split('<').map(piece => (piece.cut('>').1 else piece).trim())
+    pieces.filter(piece => not piece.is_empty()).join(" ")
+  })
+}
+
+test "the page shows each station's hours and days, with the wettest first" with scenarios {
+  with_server(() => {
+    admin = log_in("admin")
+    expect admin.get("/").contains("There are no stations yet.")
+    _ = set_up_station(admin, "alice", "Australia/Darwin")
+    _ = post_tips(set_up_station(admin, "kew", "Europe/London", 2), [
+      "2027-03-01T07:59:00Z",
+      "2027-03-01T08:00:00Z",
+      "2027-03-01T08:59:59Z",
+      "2027-03-01T09:00:00Z",
+    ])
+
+    _ = post_tips(set_up_station(admin, "paris", "Europe/Paris", 5), [
+      "2027-03-01T09:10:00+01:00",
+      "2027-03-01T09:20:00+01:00",
+      "2027-03-01T10:00:00+01:00",
+    ])
+
+    // This hour, the last hour, the day so far and the day before.
+    expect rows_in(admin.get("/").body) == [
+      "Gauge at paris paris 2027-03-02 0.5 1.0 1.5 0.0 2027-03-01 10:00 CET",
+      "Gauge at kew kew 2027-03-02 0.2 0.4 0.2 0.6 2027-03-01 09:00 GMT",
+      "Gauge at alice alice 2027-03-02 0.0 0.0 0.0 0.0 –",
+    ]
+  })
+}
+
+test "a station's name can't add markup to the page" with scenarios {
+  with_server(() => {
+    admin = log_in("admin")
+    _ = admin.post("/stations", `{"code":"a","name":"<i>A","time_zone":"UTC","bucket_tenths_mm":1}`)
+    expect admin.get("/").body.contains("&lt;i&gt;A")
+  })
+}
+
+test "a browser is sent to sign in, and comes back to the page" with scenarios {
+  with_server(() => {
+    var browser = anonymous().with_cookies()
+    expect browser.get("/").status() == 200 and browser.path == "/sign-in"
+    refused = browser.post("/sign-in", "name=admin&password=wrong+password")
+    expect refused.status() == 401 and refused.contains("<form")
+    expect browser.post("/sign-in", "name=admin&password=admin+password").contains("Rain now")
+    expect browser.post_cross_site("/sign-out", "").status() == 403
+    _ = browser.post("/sign-out", "")
+    expect browser.get("/").status() == 200 and browser.path == "/sign-in"
+  })
+}

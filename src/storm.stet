@@ -1,0 +1,100 @@
+// The table of every station's rain right now, which the live page shows.
+import markup
+import ./days
+import ./state { State }
+import ./station { Station }
+import ./tips
+import ./totals { DayTotals }
+
+// A day is none if it doesn't last 23, 24 or 25 hours.
+data Reading {
+  code: Text,
+  station: Station,
+  today: DayTotals?,
+  yesterday: DayTotals?,
+  last_tip: Moment?,
+}
+
+fn reading_of(state: State, code: Str, station: Station, now: Moment) -> Reading {
+  zone = station.zone()
+  today = days.containing(zone, now)
+  yesterday = if today is some(day) { days.containing(zone, day.start - 1us) } else { none }
+  Reading {
+    code,
+    station,
+    today: today.map(day => tips.totals_for(state, code, station.bucket, day)),
+    yesterday: yesterday.map(day => tips.totals_for(state, code, station.bucket, day)),
+    last_tip: tips.last(state, code),
+  }
+}
+
+// The rain in the clock hour that has `moment`, which may be on either side of 9 a.m.
+fn Reading.hour_at(self, moment: Moment) -> Int? {
+  tenths_in_hour(@today, moment) else tenths_in_hour(@yesterday, moment)
+}
+
+fn tenths_in_hour(day_totals: DayTotals?, moment: Moment) -> Int? {
+  rain = try day_totals
+  if rain.day.has(moment) { rain.hours[rain.day.hour_of(moment)].tenths_mm } else { none }
+}
+
+pub fn table_at(state: State, now: Moment) -> Html {
+  var readings = state.stations.all().map(row => reading_of(state, row.key(), row.value(), now))
+  if readings.is_empty() { return "<p>There are no stations yet.</p>" }
+
+  // The wettest come first, and one with no total goes last.
+  readings.sort_by(reading => -(reading.today?.whole.tenths_mm else -1))
+  rows = readings.map(reading => row_of(reading, now))
+  """
+    <table>
+    <thead><tr>
+    <th>Station</th><th>Day ending 9 a.m.</th><th>This hour</th><th>Last hour</th><th>Day so far</th>
+    <th>Day before</th><th>Hour by hour</th><th>Last tip</th>
+    </tr></thead>
+    <tbody>{rows}</tbody>
+    </table>
+    """
+}
+
+fn row_of(reading: Reading, now: Moment) -> Html {
+  zone = reading.station.zone()
+  date = reading.today.map(rain => "{rain.day.date}") else "–"
+  bars: Html = if reading.today is some(rain) { chart_of(rain) } else { "" }
+  last_tip = reading.last_tip.map(moment => zone.format("%F %H:%M %Z", moment)) else "–"
+  """
+    <tr>
+    <th scope="row">{reading.station.name}<small>{reading.code}</small></th>
+    <td>{date}</td>
+    <td>{millimetres(reading.hour_at(now))}</td>
+    <td>{millimetres(reading.hour_at(now - 1h))}</td>
+    <td><b>{millimetres(reading.today?.whole.tenths_mm)}</b></td>
+    <td>{millimetres(reading.yesterday?.whole.tenths_mm)}</td>
+    <td>{bars}</td>
+    <td>{last_tip}</td>
+    </tr>
+    """
+}
+
+fn millimetres(tenths_mm: Int?) -> Text {
+  tenths = tenths_mm else return "–"
+  "{tenths / 10}.{tenths % 10}"
+}
+
+// The chart is as tall as 10 mm, or as its wettest hour if that's more, so drizzle looks like
+// drizzle.
+fn chart_of(rain: DayTotals) -> Html {
+  var top = 100, bars = List<Html>()
+  for total in rain.hours { top = max(top, total.tenths_mm) }
+  for hour, total in rain.hours {
+    height = total.tenths_mm
+    if height > 0 {
+      bars.push("""
+        <rect x="{hour * 4}" y="{top - height}" width="3" height="{height}"></rect>
+        """)
+    }
+  }
+
+  """
+    <svg viewBox="0 0 {rain.hours.size * 4} {top}" preserveAspectRatio="none" role="img" aria-label="Rain in each hour since 9 a.m.">{bars}</svg>
+    """
+}
