@@ -1,12 +1,22 @@
-// The coordinators' storm page.
+// The coordinators' storm page. Its script listens to /live/events, and loads /live/table at each
+// one.
 import markup
-import server/http { IfSignedIn, Request, Response }
+import server/http { Anyone, IfSignedIn, Request, Response, SignedIn }
+import server/page
+import server/updates
 import server/verbs { Verbs }
 import ./layout
 import ./state { database }
 import ./storm
 
-pub fn add_routes(edit router: http.Router<Text>) { router.read("GET /", show_page) }
+const script: Literal = embed "page/live.js"
+
+pub fn add_routes(edit router: http.Router<Text>) {
+  router.read("GET /", show_page)
+  router.read("GET /live.js", (_: Anyone) => http.asset("text/javascript", script))
+  router.read("GET /live/table", show_table)
+  router.stream("GET /live/events", watch)
+}
 
 fn show_page(visitor: IfSignedIn<Text>, request: Request) -> Response {
   if visitor.caller is none { return http.redirect("/sign-in") }
@@ -19,6 +29,7 @@ fn show_page(visitor: IfSignedIn<Text>, request: Request) -> Response {
       <form method="post" action="/sign-out"><button>Sign out</button></form>
       </header>
       <p>Rain is in millimetres, and times are each station's own.</p>
+      <p id="offline" role="alert" hidden>The connection is lost, so this may be out of date.</p>
       <div id="storm">{current_table(request)}</div>
       <h2>Download totals</h2>
       <form action="/exports/daily.csv">
@@ -28,8 +39,21 @@ fn show_page(visitor: IfSignedIn<Text>, request: Request) -> Response {
       <button>Daily CSV</button>
       <button formaction="/exports/hourly.csv">Hourly CSV</button>
       </form>
+      <script type="module" src="/live.js"></script>
       """,
   )
+}
+
+fn show_table(_: SignedIn<Text>, request: Request) -> Response {
+  page.html(200, current_table(request))
+}
+
+// The table also changes with no new tip, when a station's hour ends. In every zone, that's on one
+// of UTC's quarter hours.
+fn watch(caller: SignedIn<Text>, edit out: http.Stream, request: Request) {
+  updates.notify_on_change(request, caller.id, edit out, () => {
+    some((database.state().revision, Clock.now().round_down(15m)))
+  })
 }
 
 fn current_table(request: Request) -> Html {

@@ -1,5 +1,5 @@
-import server/scenarios { anonymous }
-import ./network { log_in, post_tips, set_up_station, with_server }
+import server/scenarios { OpenStream, anonymous, move_clock }
+import ./network { add_station, log_in, post_tips, set_up_station, with_server }
 
 // The text of each of the page's table rows, with a space between its cells.
 fn rows_in(html: Str) -> List<Text> {
@@ -54,5 +54,43 @@ test "a browser is sent to sign in, and comes back to the page" with scenarios {
     expect browser.post_cross_site("/sign-out", "").status() == 403
     _ = browser.post("/sign-out", "")
     expect browser.get("/").status() == 200 and browser.path == "/sign-in"
+  })
+}
+
+fn is_told(events: OpenStream) -> Bool {
+  events.read_for(3s).any(event => event.contains("changed"))
+}
+
+test "an open page hears of each new tip, station and hour, and not of a duplicate" with scenarios {
+  with_server(() => {
+    admin = log_in("admin")
+    logger = set_up_station(admin, "kew")
+    events = admin.stream("/live/events")
+    expect is_told(events) and not is_told(events)
+
+    _ = post_tips(logger, ["2027-03-01T09:00:00Z"])
+    expect is_told(events)
+    expect rows_in(admin.get("/live/table").body)
+      == ["Gauge at kew kew 2027-03-02 0.2 0.0 0.2 0.0 2027-03-01 09:00 UTC"]
+
+    _ = post_tips(logger, ["2027-03-01T09:00:00Z"])
+    expect not is_told(events)
+    _ = add_station(admin, "wick")
+    expect is_told(events)
+
+    move_clock(1h)
+    expect is_told(events)
+    expect rows_in(admin.get("/live/table").body)[0].contains("2027-03-02 0.0 0.2 0.2 0.0")
+  })
+}
+
+test "a page hears nothing more once its coordinator has signed out" with scenarios {
+  with_server(() => {
+    admin = log_in("admin")
+    events = admin.stream("/live/events")
+    expect admin.post("/logout", "").status() == 204
+    _ = events.wait_for_close(1m)
+    expect admin.stream("/live/events").response.status() == 401
+    expect admin.get("/live/table").status() == 401
   })
 }

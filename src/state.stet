@@ -11,6 +11,9 @@ pub data Tip {}
 pub type State {
   pub stations: store.Table<Text, Station> = store.Table(),                  // by code
   pub tips: store.Table<(Text, Moment), Tip, store.OnDisk> = store.Table(),  // by code and time
+
+  // Rises with each change to the stations or the tips, which is how live pages hear of one.
+  pub revision: Int = 0,
 }
 
 pub State is store.Tables
@@ -25,9 +28,15 @@ pub fn State.station(self, code: Str) -> Station {
 pub State is saved_state.Stored {
   keeps_members = true
 
+  fn add_to_change(before: State, edit after: State, edit _tx: Tx) {
+    is_same = after.stations.all_changes(before.stations, (_, _, _) => false)
+      and after.tips.all_changes(before.tips, (_, _, _) => false)
+    if not is_same { after.revision += 1 }
+  }
+
   fn rules(before: State, after: State, edit tx: Tx) {
     // A new table won't compile until it's listed here.
-    State { stations, tips } = after
+    State { stations, tips, revision: _ } = after
 
     gauges_are_fixed = stations.all_changes(before.stations, (_, was, now) => match (was, now) {
       (some(a), some(b)) => a.bucket == b.bucket and a.zone_name == b.zone_name

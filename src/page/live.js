@@ -1,0 +1,46 @@
+// Keeps the storm page's table current, and says so when it can't.
+const storm = document.getElementById("storm");
+const warning = document.getElementById("offline");
+let events;
+let isWanted = false;
+let isRefreshing = false;
+
+const pause = (ms) => new Promise((resolve) => setTimeout(resolve, ms));
+
+// In a storm, tips come faster than anyone can read, so this loads at most once every two seconds.
+async function refresh() {
+  isWanted = true;
+  if (isRefreshing) return;
+  isRefreshing = true;
+  while (isWanted) {
+    isWanted = false;
+    try {
+      const response = await fetch("/live/table", { signal: AbortSignal.timeout(30000) });
+      if (response.status === 401) return location.assign("/sign-in");
+      if (!response.ok) throw new Error(`status ${response.status}`);
+      storm.innerHTML = await response.text();
+      warning.hidden = events.readyState === EventSource.OPEN;
+    } catch {
+      warning.hidden = false;
+      isWanted = true;
+    }
+    await pause(2000);
+  }
+  isRefreshing = false;
+}
+
+function listen() {
+  events = new EventSource("/live/events");
+  events.addEventListener("changed", refresh);
+  events.addEventListener("error", () => {
+    warning.hidden = false;
+
+    // A browser reconnects by itself, except after a refusal, such as an ended session's.
+    if (events.readyState === EventSource.CLOSED) {
+      refresh();
+      setTimeout(listen, 5000);
+    }
+  });
+}
+
+listen();
