@@ -1,7 +1,10 @@
-// Coordinators' accounts. Nobody signs up by themselves, so every member is a coordinator.
+// Coordinators' accounts. Nobody signs up by themselves, so every member is a coordinator. The
+// admin is one too, and adds and removes the others.
 import error
+import json { Json }
 import markup
-import server/http { Anyone, NoLimit, Request, Response, SignedIn }
+import server/account
+import server/http { Anyone, NoLimit, Request, Response, SignedIn, Staff }
 import server/members
 import server/verbs { Verbs }
 import ./layout
@@ -11,11 +14,15 @@ pub fn add_routes(edit router: http.Router<Text>) {
   router.write("POST /logout", log_out)
   router.read("GET /sign-in", (_: Anyone) => sign_in_page(200, ""))
   router.write("POST /sign-out", sign_out)
+  router.read("GET /coordinators", list)
+  router.write("DELETE /coordinators/:id", remove)
 
   // These hash a password, so they get a longer time limit.
   router.with(members.slow, group => {
     group.write("POST /login", log_in)
     group.write("POST /sign-in", sign_in)
+    group.write("POST /coordinators", add)
+    group.write("POST /password", change_password)
   })
 }
 
@@ -58,5 +65,40 @@ fn sign_in_page(status: u16, problem: Html) -> Response {
       <button>Sign in</button>
       </form>
       """,
+  )
+}
+
+data CoordinatorList is Json { coordinators: List<members.Member> }
+
+fn list(_: Staff<Text>) -> CoordinatorList {
+  CoordinatorList { coordinators: database.members().list().items }
+}
+
+data NewCoordinator is Json { name: Text, password: Text }
+
+fn add(admin: Staff<Text>, request: Request, new: NewCoordinator) -> Response {
+  hash = members.hash_password(new.password, database)
+  database.write(request, admin, (_, tx) => {
+    members.add_account(edit tx, new.name, hash, database).to_member().to_response(201)
+  })
+}
+
+fn remove(admin: Staff<Text>, request: Request, id: Str) -> Response {
+  database.write(request, admin, (_, tx) => {
+    members.remove_account(edit tx, id, members.as_staff(admin), database)
+    http.empty(204)
+  })
+}
+
+data PasswordChange is Json { old_password: account.Password, password: account.Password }
+
+fn change_password(caller: SignedIn<Text>, request: Request, change: PasswordChange) -> Response {
+  members.new_password(
+    request,
+    caller,
+    change.old_password,
+    change.password,
+    database,
+    (_, member) => member.to_response(),
   )
 }

@@ -35,7 +35,7 @@ fn main() {
   system.private_file_modes()  // so that this machine's other users can't read what it saves
   host = settings.host("HOST") else "127.0.0.1"
   port = settings.port("PORT") else 8080
-  http_config = http.Config { max_body: 65_536, logged_params: ["code", "id"] }
+  http_config = http.Config { max_body: 65_536, staff_role: 1, logged_params: ["code", "id"] }
 
   // A browser's event streams and download links can only sign in with a cookie.
   options = saved_state.Options { members: members.Options { token_transport: :cookie } }

@@ -55,3 +55,9 @@ pub fn upload_files(logger: TestClient, files: [Str]) -> Reply {
   logger.with_header("content-type", form.content_type)
     .call_with_bytes("POST", "/uploads", form.body)
 }
+
+// Returns the new coordinator's id.
+pub fn add_coordinator(admin: TestClient, name: Str) -> Text {
+  login = json.object().put("name", name).put("password", "{name} password").finish()
+  admin.post("/coordinators", login).text_at("id")
+}
