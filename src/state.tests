@@ -34,3 +34,8 @@ test "only a station's own logger adds its tips" {
   expect broken_rule(state => state.tips.put(("kew", Moment.epoch() + 1s), Tip {}))
     == "only a station's own logger adds its tips"
 }
+
+test "a station that has tips is never removed" {
+  expect broken_rule(state => state.stations.remove("kew"))
+    == "a station that has tips is never removed"
+}

@@ -2,6 +2,7 @@
 import error
 import json { Json }
 import tzdata
+import server/api_keys
 import server/http { Created, Reply, Request, Response, SignedIn }
 import server/verbs { Verbs }
 import ./days
@@ -13,6 +14,7 @@ const max_stations = 2_000
 pub fn add_routes(edit router: http.Router<Text>) {
   router.read("GET /stations", list)
   router.write("POST /stations", add)
+  router.write("DELETE /stations/:code", remove)
 }
 
 data StationJson is Json { code: Code, name: Name, time_zone: Text, bucket_tenths_mm: Bucket }
@@ -57,5 +59,18 @@ fn add(caller: SignedIn<Text>, request: Request, new: StationJson) -> Response {
     })
 
     Created(new).respond()
+  })
+}
+
+// This is how a mistyped zone or bucket size is put right, before any total depends on it.
+fn remove(caller: SignedIn<Text>, request: Request, code: Code) -> Response {
+  database.write(request, caller, (state, tx) => {
+    _ = state.station(code)
+    if state.tips.count_under(code) > 0 { fail error.conflict("it has tips", code: "has_tips") }
+    state.stations.remove(code)
+
+    // Otherwise they'd work for the next station that has this code.
+    api_keys.revoke_team_keys(edit tx, code)
+    http.empty(204)
   })
 }

@@ -1,6 +1,6 @@
 import tasks
 import server/scenarios { anonymous, kill, start }
-import ./network { add_station, log_in, with_server }
+import ./network { add_station, log_in, post_tips, set_up_station, with_server }
 
 test "a coordinator adds a station, and its code stays taken after a crash" with scenarios {
   with_server(() => {
@@ -39,5 +39,35 @@ test "when two requests add the same code, only one succeeds" with scenarios {
     admin = log_in("admin")
     statuses = simulate(only: [], () => tasks.map_index(2, _ => add_station(admin, "kew").status()))
     expect statuses.sorted() == [201, 409]
+  })
+}
+
+test "a station can be removed until its first tip, and its keys go with it" with scenarios {
+  with_server(() => {
+    admin = log_in("admin")
+    old_logger = set_up_station(admin, "kew")
+    expect admin.delete("/stations/kew").status() == 204
+    expect admin.delete("/stations/kew").status() == 404
+
+    new_logger = set_up_station(admin, "kew", "Europe/London")
+    expect post_tips(old_logger, ["2027-02-01T12:00:00Z"]).status() == 401
+    expect post_tips(new_logger, ["2027-02-01T12:00:00Z"]).status() == 200
+    expect admin.delete("/stations/kew").text_at("error") == "has_tips"
+  })
+}
+
+test "when a station's first tip races its removal, just one of them happens" with scenarios {
+  with_server(() => {
+    admin = log_in("admin")
+    logger = set_up_station(admin, "kew")
+    statuses = simulate(
+      only: [],
+      () => tasks.all(
+        () => post_tips(logger, ["2027-02-01T12:00:00Z"]).status(),
+        () => admin.delete("/stations/kew").status(),
+      ),
+    )
+
+    expect statuses is (200, 409) | (401, 204)
   })
 }
