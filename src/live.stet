@@ -1,7 +1,7 @@
 // The coordinators' storm page. Its script listens to /live/events, and loads /live/table at each
 // one.
 import markup
-import server/http { Anyone, IfSignedIn, Request, Response, SignedIn }
+import server/http { Anyone, Request, Response, SignedIn }
 import server/page
 import server/updates
 import server/verbs { Verbs }
@@ -18,8 +18,7 @@ pub fn add_routes(edit router: http.Router<Text>) {
   router.stream("GET /live/events", watch)
 }
 
-fn show_page(visitor: IfSignedIn<Text>, request: Request) -> Response {
-  if visitor.caller is none { return http.redirect("/sign-in") }
+fn show_page(_: SignedIn<Text>, request: Request) -> Response {
   layout.respond(
     200,
     "Rain now",

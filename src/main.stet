@@ -1,6 +1,7 @@
 // A server that turns rain gauges' tips into hourly and observation-day totals.
 
 import cores
+import error
 import settings
 import system
 import server/auth
@@ -31,6 +32,12 @@ fn sign_in(request: http.SignInRequest) -> auth.SignIn<Text> {
   members.identify_caller(request, database.members())
 }
 
+// Someone who opens the storm page without a session is sent to the form.
+fn respond_to_failure(request: http.Request, failure: error.Error) -> http.Response {
+  if failure.status == 401 and request.path == "/" { return http.redirect("/sign-in") }
+  http.coded_errors(request, failure)
+}
+
 fn main() {
   system.private_file_modes()  // so that this machine's other users can't read what it saves
   host = settings.host("HOST") else "127.0.0.1"
@@ -50,7 +57,7 @@ fn main() {
         port,
         http_config,
         sign_in,
-        http.coded_errors,
+        respond_to_failure,
         add_routes,
         store: database.upkeep(),
       )

@@ -51,7 +51,7 @@ pub fn tenths_on(coordinator: TestClient, code: Str, date: Str) -> Int {
 
 pub fn upload_files(logger: TestClient, files: [Str]) -> Reply {
   parts = files.map(file => multipart.Part.file("file", "tips.csv", "text/csv", file))
-  form = multipart.encode(parts)
+  form = multipart.encode(parts) catch _ { panic("these parts can be encoded") }
   logger.with_header("content-type", form.content_type)
     .call_with_bytes("POST", "/uploads", form.body)
 }

@@ -1,0 +1,52 @@
+// These two tests find each route by themselves, including any that's added later. If one can't
+// make a request work, send that route one in `set_up`.
+import json
+import server/access_test { Customer }
+import server/request_search
+import server/scenarios
+import ./network {
+  add_coordinator, add_station, log_in, logger_for, post_tips, set_up_station, upload_files,
+  with_server,
+}
+
+// What the server keeps apart is stations. Coordinators look after all of them.
+fn set_up(name: Str) -> Customer {
+  admin = log_in("admin")
+  _ = add_coordinator(admin, name)
+  coordinator = log_in(name)
+  logger = set_up_station(coordinator, name, "Europe/London")
+  _ = post_tips(logger, ["2027-02-01T12:00:00Z"])
+  _ = upload_files(logger, ["2027-02-01T12:05:00Z\n"])
+  _ = coordinator.get("/stations/{name}/days/2027-02-02")
+  _ = add_station(coordinator, "{name}-spare")
+
+  _ = add_coordinator(admin, "{name}2")
+  change = json.object().put("old_password", "{name}2 password").put("password", "another password")
+  _ = log_in("{name}2").post("/password", change.finish())
+
+  spare = logger_for(coordinator, name)
+  spare_id = coordinator.get("/stations/{name}/keys").text_at("keys.1.id")
+  Customer {
+    people: [logger],
+    staff: [admin, coordinator],
+    staff_only: [
+      "/", "/stations/*", "/exports/*", "/live/*", "/coordinators/*", "/password", "/logout",
+      "/sign-out",
+    ],
+    refused: [(coordinator, "/coordinators/*")],
+    leavers: [(spare, admin.new_request("DELETE", "/stations/{name}/keys/{spare_id}", ""))],
+  }
+}
+
+test "no route lets a logger read totals, or reach another station" with scenarios {
+  set_time_limit(5m)
+  access_test.run(with_server, set_up, [:shared("GET /sign-in")])
+}
+
+test "no sequence of requests breaks a rule, panics or gets a 500" (seed: request_search.Seed)
+    with scenarios {
+  set_time_limit(120s)
+
+  // The search can only repeat the set-up's file, whose tips are already saved.
+  request_search.run(with_server, seed, set_up, except: ["POST /uploads"], requests: 300)
+}
