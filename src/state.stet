@@ -43,16 +43,20 @@ pub State is saved_state.Stored {
       else => true
     })
 
-    tx.guard_rule("a station keeps its bucket size and its time zone", gauges_are_fixed)
+    kept_gauges_are_fixed =
+      tx.keeps_rule("a station keeps its bucket size and its time zone", gauges_are_fixed)
+    proved require kept_gauges_are_fixed
 
     tips_are_kept = tips.all_old_rows(before.tips, _ => false)
-    tx.guard_rule("a saved tip is never removed", tips_are_kept)
+    kept_tips_are_kept = tx.keeps_rule("a saved tip is never removed", tips_are_kept)
+    proved require kept_tips_are_kept
 
     no_orphans = stations.all_changes(
       before.stations,
       (code, _, now) => now is not none or tips.count_under(code) == 0,
     )
-    tx.guard_rule("a station that has tips is never removed", no_orphans)
+    kept_no_orphans = tx.keeps_rule("a station that has tips is never removed", no_orphans)
+    proved require kept_no_orphans
 
     own_tips = tips.all_changes(before.tips, ((code, _), _, _) => is_made_by_logger_of(tx, code))
     tx.guard_rule("only a station's own logger adds its tips", own_tips)

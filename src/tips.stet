@@ -14,9 +14,25 @@ const max_per_station = 10_000_000
 // How far a logger's clock may be ahead of the server's.
 const max_clock_lead = 15m
 
+spec fn has_tip(state: State, code: Str, moment: Moment) -> Bool {
+  state.tips.row((code, moment)) is not none
+}
+
 // Saves the tips that the station doesn't have yet, and returns how many those were. Call it in a
 // change, which saves none of them if it fails.
 pub fn record(edit state: State, code: Str, moments: [Moment], now: Moment) -> Int {
+  // The station then has each of these tips, and no other tip has come or gone.
+  claim if succeeds {
+    every owner: Text, moment: Moment {
+      has_tip(state, owner, moment)
+        == (has_tip(old state, owner, moment) or (owner == code and moments.has(moment)))
+    }
+  }
+
+  claim if succeeds {
+    state.tips.count_in(:all) == (old state).tips.count_in(:all) + result
+  }
+
   zone = state.station(code).zone()
   var touched = Set<Day>()
   for moment in moments {
@@ -70,6 +86,17 @@ pub fn last(state: State, code: Str) -> Moment? {
 
 // Totals are worked out from the tips each time, so none can be stale.
 pub fn totals_for(state: State, code: Str, bucket: Bucket, day: Day) -> DayTotals {
+  totals.add_up(day, saved_in(state, code, day), bucket)
+}
+
+fn saved_in(state: State, code: Str, day: Day) -> List<Moment> {
+  // It has all of the station's tips in that day, no others, and none twice.
+  claim every moment: Moment {
+    result.has(moment) == (has_tip(state, code, moment) and day.start <= moment < day.end)
+  }
+
+  claim every i in 1..result.size { result[i - 1] < result[i] }
+
   keys = state.tips.all().from((code, day.start)).before((code, day.end)).keys()
-  totals.add_up(day, keys.map(((_, moment)) => moment), bucket)
+  keys.map(((_, moment)) => moment)
 }
