@@ -11,6 +11,9 @@ import server/verbs { Verbs }
 import ./state { database }
 import ./station { Code }
 
+// `State.rules` looks through a station's keys for each new tip, so many would slow a large upload.
+const max_keys = 10
+
 pub fn add_routes(edit router: http.Router<Text>) {
   router.read("GET /stations/:code/keys", list)
   router.write("DELETE /stations/:code/keys/:id", revoke)
@@ -40,6 +43,7 @@ fn create(caller: SignedIn<Text>, request: Request, code: Code, new: NewKey) -> 
       http.json_of(201, key)
     },
     rights: :team(code),
+    max_keys: max_keys,
     prefix: "gauge_",
   )
 }

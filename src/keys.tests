@@ -49,3 +49,12 @@ test "a logger's key can't act as a coordinator" with scenarios {
     expect logger.post("/stations/kew/keys", `{"label":"a"}`).status() == 401
   })
 }
+
+test "a station has at most ten keys" with scenarios {
+  with_server(() => {
+    admin = log_in("admin")
+    _ = add_station(admin, "kew")
+    for _ in 0..10 { _ = logger_for(admin, "kew") }
+    expect admin.post("/stations/kew/keys", `{"label":"a"}`).text_at("error") == "too_many_keys"
+  })
+}

@@ -25,6 +25,8 @@ fn list(_: SignedIn<Text>, request: Request) -> StationList {
   database.read(request, state => {
     stations = state.stations.all().map(row => {
       Station { name, zone_name, bucket, .. } = row.value()
+
+      // allow(slow-guard): a code has at most 40 bytes
       StationJson { code: row.key(), name, time_zone: zone_name, bucket_tenths_mm: bucket }
     })
 
