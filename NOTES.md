@@ -9,6 +9,8 @@
   that hasn't been uploaded yet, looks like no rain. Both are exported as 0.
 - **Can a station's bucket or zone change?** Either would rewrite totals that the climate office
   already has, so for now neither can. A new gauge is a new station.
+- **Should a false tip be removable,** such as one from cleaning a gauge? The spec has no
+  corrections, so a saved tip stays.
 
 ## Rules that must always hold
 1. Every tip falls in exactly one clock hour and one observation day, and a tip exactly at 9:00
@@ -20,3 +22,26 @@
 5. A tip is never counted twice, however often and by whichever route it's sent.
 6. A tip that was acknowledged is never lost.
 7. Only a station's own logger adds its tips, and only coordinators see the totals.
+
+## Other rules
+- A timestamp without an offset is refused, since it could be either of two hours when the clocks go
+  back.
+- Two timestamps are the same if they name the same instant, to the microsecond.
+- A tip may be any age, but at most 15 minutes ahead of the server's clock.
+- One bad tip or row refuses its whole request or file, and the error names it. It's always safe to
+  send either again.
+- An hour lasts 60 minutes and starts on the station's own clock's hour. One that the clocks repeat is
+  two rows, told apart by their offsets. Where they change partway through an hour, as on the Chatham
+  Islands, that hour runs on through the change.
+- A day is also irregular if the clocks skip or repeat its 9 a.m. The storm page shows a dash for an
+  irregular day.
+- A station's rows in an export start on the day that it was added, or the day of its first tip if
+  that's earlier, and stop with the day under way. A late tip changes a day that has already ended.
+- The storm page shows millimetres, with the station that's had the most rain in its current day first.
+- Every coordinator manages every station. A logger's key goes on working after the coordinator who
+  made it has been removed, until it's revoked.
+- A station's code is 1 to 40 lower-case letters, digits or hyphens, and doesn't start with a hyphen.
+  Its name has up to 200 bytes, and its bucket holds 1 to 1,000 tenths of a millimetre.
+- There can be 2,000 stations, each with 10 keys, 20,000 tips in a day and 10 million in all.
+- A logger's request can have 20,000 tips and 2 MB.
+- An export can cover 10,000 station-days by the hour, or 250,000 by the day. A larger one is refused.
