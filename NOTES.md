@@ -33,8 +33,8 @@
 - An hour lasts 60 minutes and starts on the station's own clock's hour. One that the clocks repeat is
   two rows, told apart by their offsets. Where they change partway through an hour, as on the Chatham
   Islands, that hour runs on through the change.
-- A day is also irregular if the clocks skip or repeat its 9 a.m. The storm page shows a dash for an
-  irregular day.
+- A day is also irregular if the clocks skip or repeat its 9 a.m., or change twice in it, which no
+  real zone's do. The storm page shows a dash for an irregular day.
 - A station's rows in an export start on the day that it was added, or the day of its first tip if
   that's earlier, and stop with the day under way. A late tip changes a day that has already ended.
 - The storm page shows millimetres, with the station that's had the most rain in its current day first.

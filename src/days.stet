@@ -39,17 +39,41 @@ spec fn is_nine_am(zone: Zone, moment: Moment, date: Date) -> Bool {
   zone.shows(moment, LocalTime { date, time: TimeOfDay { hour: 9, minute: 0, second: 0, ms: 0 } })
 }
 
+// The same, and they show it at no other moment.
+spec fn is_only_nine_am(zone: Zone, moment: Moment, date: Date) -> Bool {
+  every other: Moment { is_nine_am(zone, other, date) == (other == moment) }
+}
+
+// Whether the clocks are left alone from `start` to `end`, except perhaps at `change`.
+spec fn changes_only_at(zone: Zone, start: Moment, end: Moment, change: Moment) -> Bool {
+  every moment: Moment {
+    if start <= moment <= end {
+      zone.offset_at(moment) == zone.offset_at(if moment < change { start } else { end })
+    }
+  }
+}
+
+// The zone library promises nothing about the first and last years that it supports.
+pub spec fn is_in_proved_years(date: Date) -> Bool { 1 < date.year < 9999 }
+
 // Returns none if the clocks skip 9 a.m. on that date, or show it twice.
 fn nine_am_on(zone: Zone, date: Date) -> Moment? {
   :unique(moment) = zone.to_moment(LocalTime { date, time: nine_am }) else return none
   moment
 }
 
+// Clocks that changed twice could show another date in between, and then two days would overlap.
+fn changes_twice(zone: Zone, start: Moment, end: Moment) -> Bool {
+  first = zone.next_change(start) else return false
+  first < end and zone.next_change(first) is some(second) and second <= end
+}
+
 // Returns the observation day that carries `date`. Returns none if a change of the clocks keeps it
-// from lasting 23, 24 or 25 hours, or if it would begin before the year 0.
+// from lasting 23, 24 or 25 hours, if they change twice in it, or if it would begin before the
+// year 0.
 pub fn ending_on(zone: Zone, date: Date) -> Day? {
   claim if result is some(day) { day.date == date }
-  claim if result is some(day) and 1 < date.year < 9999 {
+  claim if result is some(day) and is_in_proved_years(date) {
     date.plus_days(-1) is some(eve)
       and is_nine_am(zone, day.start, eve)
       and is_nine_am(zone, day.end, date)
@@ -58,8 +82,24 @@ pub fn ending_on(zone: Zone, date: Date) -> Day? {
   start = try nine_am_on(zone, try date.plus_days(-1))
   end = try nine_am_on(zone, date)
   hour_count = try HourCount.of((end - start) / 1h)
-  if end - start != 1h * hour_count { return none }
+  if end - start != 1h * hour_count or changes_twice(zone, start, end) { return none }
   Day { date, start, end, hour_count }
+}
+
+// A regular day is never refused.
+pub proof fn regular_day_exists(
+  zone: Zone,
+  eve: Date,
+  date: Date,
+  start: Moment,
+  end: Moment,
+  change: Moment,
+) {
+  require is_in_proved_years(date), date.plus_days(-1) == eve
+  require is_only_nine_am(zone, start, eve), is_only_nine_am(zone, end, date)
+  require end - start == 23h or end - start == 24h or end - start == 25h
+  require changes_only_at(zone, start, end, change)
+  claim ending_on(zone, date) is some(day) and day.start == start and day.end == end
 }
 
 // No tip can fall between one day and the next, or in both. One at exactly 9:00 is in the later.
@@ -69,6 +109,20 @@ pub proof fn days_meet(zone: Zone, date: Date) {
       and ending_on(zone, eve) is some(earlier) {
     earlier.end == day.start and day.has(day.start) and not earlier.has(day.start)
   }
+}
+
+// No tip is in two days, however far apart their dates are.
+pub proof fn days_never_overlap(zone: Zone, a: Date, b: Date, moment: Moment) {
+  require is_in_proved_years(a), is_in_proved_years(b)
+  claim if ending_on(zone, a) is some(one)
+      and ending_on(zone, b) is some(other)
+      and one.has(moment)
+      and other.has(moment) {
+    a == b
+  }
+
+  day_is_found(zone, a, moment)
+  day_is_found(zone, b, moment)
 }
 
 // Returns the date of the observation day in which `moment` falls, or none after the year 9999.
@@ -85,6 +139,54 @@ pub fn containing(zone: Zone, moment: Moment) -> Day? {
 
   day = try ending_on(zone, try date_at(zone, moment))
   if day.has(moment) { day } else { none }
+}
+
+// If any day has a moment, that's the day that is found for it.
+pub proof fn day_is_found(zone: Zone, date: Date, moment: Moment) {
+  require is_in_proved_years(date)
+  claim if ending_on(zone, date) is some(day) and day.start <= moment < day.end {
+    date_at(zone, moment) == date and containing(zone, moment) == day
+  }
+
+  if ending_on(zone, date) is some(day) and day.has(moment) and date.plus_days(-1) is some(eve) {
+    clock_stays_in_day(zone, eve, date, day.start, day.end, moment)
+    date_follows_clock(zone, date, moment)
+  }
+}
+
+spec fn wall_micros(zone: Zone, moment: Moment) -> Int {
+  moment.micros() + 1_000_000 * zone.offset_at(moment).seconds
+}
+
+// Whether the clocks show a time from 9:00 on the day before `date` until just before 9:00 on it.
+spec fn shows_day(zone: Zone, moment: Moment, date: Date) -> Bool {
+  0 < date.at(nine_am).micros() - wall_micros(zone, moment) <= 86_400_000_000
+}
+
+proof fn clock_stays_in_day(
+  zone: Zone,
+  eve: Date,
+  date: Date,
+  start: Moment,
+  end: Moment,
+  moment: Moment,
+) {
+  require time.epoch_day(date) == time.epoch_day(eve) + 1
+  require is_only_nine_am(zone, start, eve), is_only_nine_am(zone, end, date)
+  require start <= moment < end, not changes_twice(zone, start, end)
+  claim shows_day(zone, moment, date)
+
+  // Clocks that ran past either 9 a.m. would have to show it a second time.
+  if zone.next_change(start) is some(change) and change <= moment {
+    if end - moment > 24h { prove is_nine_am(zone, end - 24h, eve) }
+  } else {
+    if moment - start >= 24h { prove is_nine_am(zone, start + 24h, date) }
+  }
+}
+
+proof fn date_follows_clock(zone: Zone, date: Date, moment: Moment) {
+  require is_in_proved_years(date), shows_day(zone, moment, date)
+  claim date_at(zone, moment) == date
 }
 
 // Whether every day of the year from `now` lasts 23, 24 or 25 hours.

@@ -89,3 +89,29 @@ test "in every zone, the days around each change of the clocks from 2020 to 2030
 
   expect checked > 10_000
 }
+
+test "there's no day where the clocks show another date partway through it" {
+  utc = zones.Offset { seconds: 0, name: "UTC" }
+  day_ahead = zones.Offset { seconds: 86_400, name: "+24" }
+  zone = Zone.from_changes(utc, [
+    (at("2026-07-01T12:00:00Z"), day_ahead),
+    (at("2026-07-01T13:00:00Z"), utc),
+  ])
+
+  expect ending_on(zone, time.date(at("2026-07-02T00:00:00Z"))) is none
+  expect containing(zone, at("2026-07-02T09:00:00Z"))?.hour_count == 24
+}
+
+// From 2100 on, every zone just repeats its yearly rule.
+test "no real zone changes its clocks twice in 25 hours" {
+  set_time_limit(120s)
+  last = at("2110-01-01T00:00:00Z")
+  for name in tzdata.names() {
+    zone = zone_named(name)
+    var previous = at("0001-01-01T00:00:00Z")
+    while zone.next_change(previous) is some(change) and change < last {
+      expect change - previous > 25h
+      previous = change
+    }
+  }
+}
