@@ -1,8 +1,10 @@
 // The stored data, and the rules that every change to it has to pass.
 import error
+import tzdata
 import server/api_keys
 import server/saved_state { Tx }
 import server/store
+import ./days
 import ./station { Station }
 
 // A tip is nothing but its key, so a gauge can't have two with the same timestamp.
@@ -24,6 +26,26 @@ pub const database = saved_state.Database<State>.new()
 pub fn State.station(self, code: Str) -> Station {
   @stations.get(code) else fail error.not_found("there's no such station")
 }
+
+// Whether there's such a station, and `moment` is in an observation day of its own zone. The
+// size and the `returns` only tell the prover that these calls can be made.
+pub spec fn State.has_day_for(self, code: Str, moment: Moment) -> Bool {
+  code.size <= Size.max_items()
+    and @stations.row(code) is some(found)
+    and tzdata.load(found.zone_name) returns _
+    and tzdata.load(found.zone_name) is some(zone)
+    and days.containing(zone, moment) returns _
+    and days.containing(zone, moment) is not none
+}
+
+// A tip without a day would be acknowledged, and then be in no total.
+spec fn State.every_tip_has_a_day(self) -> Bool {
+  every code: Text, moment: Moment {
+    if @tips.row((code, moment)) is not none { @has_day_for(code, moment) }
+  }
+}
+
+pub proof fn new_state_is_valid() { claim State {}.every_tip_has_a_day() }
 
 pub State is saved_state.Stored {
   keeps_members = true
@@ -60,6 +82,11 @@ pub State is saved_state.Stored {
 
     own_tips = tips.all_changes(before.tips, ((code, _), _, _) => is_made_by_logger_of(tx, code))
     tx.guard_rule("only a station's own logger adds its tips", own_tips)
+
+    // This one is proved and never run, since it would load a zone for each tip of an upload.
+    if not tx.skips_proof {
+      proved require if before.every_tip_has_a_day() { after.every_tip_has_a_day() }
+    }
   }
 }
 

@@ -33,6 +33,10 @@ pub fn record(edit state: State, code: Str, moments: [Moment], now: Moment) -> I
     state.tips.count_in(:all) == (old state).tips.count_in(:all) + result
   }
 
+  claim if succeeds {
+    every moment in moments { state.has_day_for(code, moment) }
+  }
+
   zone = state.station(code).zone()
   var touched = Set<Day>()
   for moment in moments {
