@@ -91,6 +91,10 @@ fn Span.day_count(self) -> Int { max(0, time.days_between(@first, @last) + 1) }
 // Leaves out the days before the station's record began, and those still to come, since a 0 would
 // say that they were dry.
 fn span_of(state: State, code: Str, wanted: Wanted, now: Moment) -> Span {
+  claim if succeeds {
+    result.code == code and state.station_row(code) == result.station
+  }
+
   found = state.station(code)
   zone = found.zone()
   began = min(found.added_at, tips.first(state, code) else found.added_at)
@@ -120,6 +124,8 @@ fn sheet_of(state: State, kind: Sheet, wanted: Wanted, now: Moment) -> csv.Write
   sheet.write_row(["station", "date", "start", "end", "hours", "tips", "tenths_mm", "ended"])
   for span in spans {
     zone = span.station.zone()
+    prove state.station_row(span.code) == span.station
+    prove identical(state.zone_of(span.code), some(zone))
     for date in span.first.through(span.last) {
       day = regular_day(span.code, zone, date)
       rain = tips.totals_for(state, span.code, span.station.bucket, day)

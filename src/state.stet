@@ -1,10 +1,11 @@
 // The stored data, and the rules that every change to it has to pass.
 import error
 import tzdata
+import zone as zones { Zone }
 import server/api_keys
 import server/saved_state { Tx }
 import server/store
-import ./days
+import ./days { Day }
 import ./station { Station }
 
 // A tip is nothing but its key, so a gauge can't have two with the same timestamp.
@@ -27,13 +28,27 @@ pub fn State.station(self, code: Str) -> Station {
   @stations.get(code) else fail error.not_found("there's no such station")
 }
 
-// Whether there's such a station, and `moment` is in an observation day of its own zone. The
-// size and the `returns` only tell the prover that these calls can be made.
+// A claim's view of a station and its zone. The size and each `returns` only tell the prover that
+// these calls can be made.
+pub spec fn State.station_row(self, code: Str) -> Station? {
+  if code.size <= Size.max_items() { @stations.row(code) } else { none }
+}
+
+pub spec fn State.zone_of(self, code: Str) -> Zone? {
+  found = try @station_row(code)
+  if tzdata.load(found.zone_name) returns _ { tzdata.load(found.zone_name) } else { none }
+}
+
+// Whether `day` is an observation day in the station's own zone.
+pub spec fn State.is_own_day(self, code: Str, day: Day) -> Bool {
+  @zone_of(code) is some(zone)
+    and days.ending_on(zone, day.date) returns _
+    and days.ending_on(zone, day.date) == day
+}
+
+// Whether `moment` is in such a day.
 pub spec fn State.has_day_for(self, code: Str, moment: Moment) -> Bool {
-  code.size <= Size.max_items()
-    and @stations.row(code) is some(found)
-    and tzdata.load(found.zone_name) returns _
-    and tzdata.load(found.zone_name) is some(zone)
+  @zone_of(code) is some(zone)
     and days.containing(zone, moment) returns _
     and days.containing(zone, moment) is not none
 }

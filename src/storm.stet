@@ -16,6 +16,10 @@ data Reading {
 }
 
 fn reading_of(state: State, code: Str, station: Station, now: Moment) -> Reading {
+  proved require state.station_row(code) == station
+  claim if result.today is some(rain) { tips.is_saved_day(state, code, rain) and rain.day.has(now) }
+  claim if result.yesterday is some(rain) { tips.is_saved_day(state, code, rain) }
+
   zone = station.zone()
   today = days.containing(zone, now)
   yesterday = if today is some(day) { days.containing(zone, day.start - 1us) } else { none }

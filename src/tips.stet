@@ -3,7 +3,7 @@ import error
 import ./days { Day }
 import ./state { State, Tip }
 import ./station { Bucket }
-import ./totals { DayTotals }
+import ./totals { DayTotals, Total }
 
 // With the smallest bucket this is 2,000 mm, and the wettest day on record had 1,825. It's also the
 // limit for one request, so that any day's file fits.
@@ -88,9 +88,70 @@ pub fn last(state: State, code: Str) -> Moment? {
   state.tips.all().under(code).reversed().limit(1).keys().first()?.1
 }
 
-// Totals are worked out from the tips each time, so none can be stale.
+// How many of the saved tips are this station's, from `start` until just before `end`.
+pub spec fn saved_count(state: State, code: Str, start: Moment, end: Moment) -> Int {
+  state.tips.entries().count(row => row.0.0 == code and start <= row.0.1 < end)
+}
+
+// Whether `total` has just the station's saved tips in its period, and its own bucket for each.
+pub spec fn is_saved_rain(state: State, code: Str, total: Total) -> Bool {
+  state.station_row(code) is some(found)
+    and total.tips == saved_count(state, code, total.start, total.end)
+    and total.tenths_mm == total.tips * found.bucket
+}
+
+// Whether `rain` is the station's own observation day, with the right totals for it and its hours.
+pub spec fn is_saved_day(state: State, code: Str, rain: DayTotals) -> Bool {
+  state.is_own_day(code, rain.day)
+    and rain.whole.start == rain.day.start
+    and rain.whole.end == rain.day.end
+    and is_saved_rain(state, code, rain.whole)
+    and rain.hours.size == rain.day.hour_count
+    and rain.hours.sum(total => total.tenths_mm) == rain.whole.tenths_mm
+    and every hour, total in rain.hours {
+      total.start == rain.day.start + 1h * hour
+        and total.end == rain.day.start + 1h * (hour + 1)
+        and is_saved_rain(state, code, total)
+    }
+}
+
+// Totals are worked out from the tips each time, so none can be stale. The caller passes the bucket
+// and the day, so that a sheet looks up its station only once.
 pub fn totals_for(state: State, code: Str, bucket: Bucket, day: Day) -> DayTotals {
-  totals.add_up(day, saved_in(state, code, day), bucket)
+  proved require state.station_row(code)?.bucket == bucket and state.is_own_day(code, day)
+  claim result.day == day and is_saved_day(state, code, result)
+
+  moments = saved_in(state, code, day)
+  rain = totals.add_up(day, moments, bucket)
+  proof counts_agree(state, code, day, moments, day.start, day.end)
+  prove every total in rain.hours { is_saved_rain(state, code, total) } by {
+    counts_agree(state, code, day, moments, total.start, total.end)
+  }
+
+  rain
+}
+
+// For any part of a day, counting what `saved_in` returns is the same as counting the table's rows.
+proof fn counts_agree(
+  state: State,
+  code: Str,
+  day: Day,
+  moments: [Moment],
+  start: Moment,
+  end: Moment,
+) {
+  require day.start <= start and end <= day.end
+  require every moment: Moment {
+    moments.has(moment) == (has_tip(state, code, moment) and day.start <= moment < day.end)
+  }
+
+  require every i in 1..moments.size { moments[i - 1] < moments[i] }
+  claim moments.count(tip => start <= tip < end) == saved_count(state, code, start, end)
+
+  rows = state.tips.entries().filter(row => row.0.0 == code and start <= row.0.1 < end)
+  listed = rows.map(row => row.0.1)
+  part = moments.filter(tip => start <= tip < end)
+  same_members_sorted(part, listed, (a, b) => a < b)
 }
 
 fn saved_in(state: State, code: Str, day: Day) -> List<Moment> {
