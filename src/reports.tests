@@ -1,5 +1,6 @@
 import server/scenarios { anonymous }
 import ./network { log_in, post_tips, set_up_station, with_server }
+import ./station { Station }
 
 const header = "station,date,start,end,hours,tips,tenths_mm,ended"
 

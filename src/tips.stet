@@ -1,5 +1,7 @@
 // Saves a station's tips, and reads them back as totals.
 import error
+import time { Date }
+import zone as zones { Zone }
 import ./days { Day }
 import ./state { State, Tip }
 import ./station { Bucket }
@@ -86,6 +88,14 @@ pub fn first(state: State, code: Str) -> Moment? {
 
 pub fn last(state: State, code: Str) -> Moment? {
   state.tips.all().under(code).reversed().limit(1).keys().first()?.1
+}
+
+// Fails with 422 if the station has no such day.
+pub fn regular_day(code: Str, zone: Zone, date: Date) -> Day {
+  days.ending_on(zone, date) else {
+    refusal = error.new(422, "doesn't last 23, 24 or 25 hours", code: "irregular_day")
+    fail error.with_field(refusal, "{code}/days/{date}")
+  }
 }
 
 // How many of the saved tips are this station's, from `start` until just before `end`.
