@@ -7,6 +7,8 @@ import ./station { Code, Station }
 import ./tips
 import ./totals { DayTotals, Total }
 
+part proofs/sheet_rows
+
 // A sheet is built in memory, so each kind is limited to about 250,000 rows.
 pub table Sheet | max_station_days: Int {
   daily         | 250_000
@@ -33,8 +35,30 @@ pub fn parts_of(
   to: Date,
   now: Moment,
 ) -> List<Part> {
+  // Each station that was asked for is there once, in the order of their codes.
+  claim if succeeds {
+    (every code: Text {
+      result.any(part => part.span.code == code)
+        == if only is some(wanted) { code == wanted } else { state.station_row(code) is not none }
+    }) and every i in 1..result.size { result[i - 1].span.code < result[i].span.code }
+  }
+
+  claim if succeeds {
+    every part in result {
+      is_right_span(state, part.span, from, to, now) and is_right_part(state, kind, part)
+    }
+  }
+
   codes: List<Text> = if only is some(code) { [code] } else { state.stations.all().keys() }
-  spans = codes.map(code => span_of(state, code, from, to, now))
+  var spans = List<Span>()
+  for done, code in codes {
+    invariant spans.size == done and every i, span in spans {
+      span.code == codes[i] and is_right_span(state, span, from, to, now)
+    }
+
+    spans.push(span_of(state, code, from, to, now))
+  }
+
   if spans.sum(span => span.day_count()) > kind.max_station_days {
     fail error.new(
       422,
@@ -43,14 +67,22 @@ pub fn parts_of(
     )
   }
 
-  spans.map(span => Part { span, rows: rows_of(state, kind, span) })
+  var parts = List<Part>()
+  for done, span in spans {
+    invariant parts.size == done
+      and every i, part in parts { part.span == spans[i] and is_right_part(state, kind, part) }
+
+    parts.push(Part { span, rows: rows_of(state, kind, span) })
+  }
+
+  parts
 }
 
 // Leaves out the days before the station's record began, and those still to come, since a 0 would
 // say that they were dry.
 fn span_of(state: State, code: Str, from: Date, to: Date, now: Moment) -> Span {
   claim if succeeds {
-    result.code == code and state.station_row(code) == result.station
+    result.code == code and is_right_span(state, result, from, to, now)
   }
 
   found = state.station(code)
@@ -63,20 +95,142 @@ fn span_of(state: State, code: Str, from: Date, to: Date, now: Moment) -> Span {
 
 fn rows_of(state: State, kind: Sheet, span: Span) -> List<Row> {
   proved require state.station_row(span.code) == span.station
+  claim succeeds
+    == every date in span.first.through(span.last) { state.day_of(span.code, date) is not none }
+  claim if succeeds {
+    are_right_rows(
+      state,
+      kind,
+      span.code,
+      result,
+      time.epoch_day(span.first),
+      time.epoch_day(span.last),
+    )
+  }
 
   zone = span.station.zone()
+  spec first = time.epoch_day(span.first)
   var rows = List<Row>()
-  for date in span.first.through(span.last) {
+  for done, date in span.first.through(span.last) {
+    invariant are_right_rows(state, kind, span.code, rows, first, first + done - 1)
+
     day = tips.regular_day(span.code, zone, date)
-    rows.append(rows_of_day(kind, tips.totals_for(state, span.code, span.station.bucket, day)))
+    rain = tips.totals_for(state, span.code, span.station.bucket, day)
+    more = rows_of_day(kind, rain)
+    proof one_day_is_right(state, kind, span.code, rain, more)
+    proof next_day_joins(state, kind, span.code, rows, more, first, first + done)
+    rows.append(more)
   }
 
   rows
 }
 
 fn rows_of_day(kind: Sheet, rain: DayTotals) -> List<Row> {
+  claim are_rows_of(kind, rain, result)
+
   match kind {
     :daily => [Row { date: rain.day.date, total: rain.whole }]
     :hourly => rain.hours.map(total => Row { date: rain.day.date, total })
   }
+}
+
+// Whether `row` has the station's rain for the whole of its day, or for 60 minutes of it.
+spec fn is_right_row(state: State, kind: Sheet, code: Str, row: Row) -> Bool {
+  Total { start, end, .. } = row.total
+  state.day_of(code, row.date) is some(day)
+    and tips.is_saved_rain(state, code, row.total)
+    and match kind {
+      :daily => start == day.start and end == day.end
+      :hourly => end - start == 1h and day.start <= start and end <= day.end
+    }
+}
+
+// Whether the rows run from the start of day number `first` to the end of day number `last`, and
+// each begins just as the one before it ends.
+spec fn is_unbroken(state: State, code: Str, rows: [Row], first: Int, last: Int) -> Bool {
+  if last < first { return rows.size == 0 }
+  if rows.size == 0 { return false }
+  (top, bottom) = (rows[0], rows[rows.size - 1])
+  time.epoch_day(top.date) == first
+    and state.day_of(code, top.date)?.start == top.total.start
+    and time.epoch_day(bottom.date) == last
+    and state.day_of(code, bottom.date)?.end == bottom.total.end
+    and every i in 1..rows.size { rows[i - 1].total.end == rows[i].total.start }
+}
+
+// What a reader gets by adding up the rows that have this date.
+spec fn rain_on(rows: [Row], date: Date) -> Int {
+  rows.sum(row => if row.date == date { row.total.tenths_mm } else { 0 })
+}
+
+// What they should get.
+spec fn saved_rain_on(state: State, code: Str, date: Date) -> Int? {
+  day = try state.day_of(code, date)
+  tips.saved_count(state, code, day.start, day.end) * (try state.station_row(code)).bucket
+}
+
+// Whether these are the station's rows for the days numbered from `first` to `last`.
+spec fn are_right_rows(
+  state: State,
+  kind: Sheet,
+  code: Str,
+  rows: [Row],
+  first: Int,
+  last: Int,
+) -> Bool {
+  is_unbroken(state, code, rows, first, last)
+    and (every row in rows {
+      is_right_row(state, kind, code, row) and first <= time.epoch_day(row.date) <= last
+    })
+    and (if kind == :daily {
+      rows.size == max(0, last - first + 1)
+        and every i, row in rows { time.epoch_day(row.date) == first + i }
+    })
+    and every date: Date {
+      if first <= time.epoch_day(date) <= last {
+        saved_rain_on(state, code, date) == rain_on(rows, date)
+      }
+    }
+}
+
+spec fn is_right_part(state: State, kind: Sheet, part: Part) -> Bool {
+  opaque
+  Span { code, first, last, .. } = part.span
+  are_right_rows(state, kind, code, part.rows, time.epoch_day(first), time.epoch_day(last))
+}
+
+// Whether `moment` is when the station was added or first tipped, whichever is earlier.
+spec fn began_at(state: State, span: Span, moment: Moment) -> Bool {
+  moment <= span.station.added_at
+    and (moment == span.station.added_at or tips.has_tip(state, span.code, moment))
+    and every tip: Moment {
+      if tips.has_tip(state, span.code, tip) { moment <= tip }
+    }
+}
+
+// Whether the span has the days that were asked for, as far as the station's record goes.
+spec fn is_right_span(state: State, span: Span, from: Date, to: Date, now: Moment) -> Bool {
+  state.station_row(span.code) == span.station
+    and state.zone_of(span.code) is some(zone)
+    and days.date_at(zone, now) is some(today)
+    and span.last == min(to, today)
+    and any began: Moment {
+      began_at(state, span, began)
+        and days.date_at(zone, began) is some(first_date)
+        and span.first == max(from, first_date)
+    }
+}
+
+// The hourly rows that have a date add up to the daily row that has it.
+pub proof fn hourly_adds_up_to_daily(state: State, daily: Part, hourly: Part) {
+  require is_right_part(state, :daily, daily), is_right_part(state, :hourly, hourly)
+  require daily.span == hourly.span
+  claim every row in daily.rows { rain_on(hourly.rows, row.date) == row.total.tenths_mm }
+}
+
+// Two sheets that were asked for alike have the same days.
+pub proof fn spans_agree(state: State, a: Span, b: Span, from: Date, to: Date, now: Moment) {
+  require is_right_span(state, a, from, to, now), is_right_span(state, b, from, to, now)
+  require a.code == b.code
+  claim a == b
 }

@@ -1,5 +1,6 @@
 // The stored data, and the rules that every change to it has to pass.
 import error
+import time { Date }
 import tzdata
 import zone as zones { Zone }
 import server/api_keys
@@ -39,11 +40,10 @@ pub spec fn State.zone_of(self, code: Str) -> Zone? {
   if tzdata.load(found.zone_name) returns _ { tzdata.load(found.zone_name) } else { none }
 }
 
-// Whether `day` is an observation day in the station's own zone.
-pub spec fn State.is_own_day(self, code: Str, day: Day) -> Bool {
-  @zone_of(code) is some(zone)
-    and days.ending_on(zone, day.date) returns _
-    and days.ending_on(zone, day.date) == day
+// The observation day that carries `date` in the station's own zone.
+pub spec fn State.day_of(self, code: Str, date: Date) -> Day? {
+  zone = try @zone_of(code)
+  if days.ending_on(zone, date) returns _ { days.ending_on(zone, date) } else { none }
 }
 
 // Whether `moment` is in such a day.

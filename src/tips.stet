@@ -16,7 +16,7 @@ const max_per_station = 10_000_000
 // How far a logger's clock may be ahead of the server's.
 const max_clock_lead = 15m
 
-spec fn has_tip(state: State, code: Str, moment: Moment) -> Bool {
+pub spec fn has_tip(state: State, code: Str, moment: Moment) -> Bool {
   state.tips.row((code, moment)) is not none
 }
 
@@ -83,6 +83,11 @@ fn add_new(edit state: State, code: Str, moments: [Moment]) -> Int {
 }
 
 pub fn first(state: State, code: Str) -> Moment? {
+  claim if result is some(tip) { has_tip(state, code, tip) }
+  claim every other: Moment {
+    if has_tip(state, code, other) { result is some(tip) and tip <= other }
+  }
+
   state.tips.all().under(code).limit(1).keys().first()?.1
 }
 
@@ -112,7 +117,7 @@ pub spec fn is_saved_rain(state: State, code: Str, total: Total) -> Bool {
 
 // Whether `rain` is the station's own observation day, with the right totals for it and its hours.
 pub spec fn is_saved_day(state: State, code: Str, rain: DayTotals) -> Bool {
-  state.is_own_day(code, rain.day)
+  state.day_of(code, rain.day.date) == rain.day
     and rain.whole.start == rain.day.start
     and rain.whole.end == rain.day.end
     and is_saved_rain(state, code, rain.whole)
@@ -128,7 +133,7 @@ pub spec fn is_saved_day(state: State, code: Str, rain: DayTotals) -> Bool {
 // Totals are worked out from the tips each time, so none can be stale. The caller passes the bucket
 // and the day, so that a sheet looks up its station only once.
 pub fn totals_for(state: State, code: Str, bucket: Bucket, day: Day) -> DayTotals {
-  proved require state.station_row(code)?.bucket == bucket and state.is_own_day(code, day)
+  proved require state.station_row(code)?.bucket == bucket and state.day_of(code, day.date) == day
   claim result.day == day and is_saved_day(state, code, result)
 
   moments = saved_in(state, code, day)
