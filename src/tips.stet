@@ -20,9 +20,25 @@ pub spec fn has_tip(state: State, code: Str, moment: Moment) -> Bool {
   state.tips.row((code, moment)) is not none
 }
 
+spec fn is_good(state: State, code: Str, moment: Moment, now: Moment) -> Bool {
+  moment <= now + 15m and state.has_day_for(code, moment)
+}
+
+spec fn is_in_overfull_day(state: State, code: Str, moment: Moment) -> Bool {
+  state.zone_of(code) is some(zone)
+    and days.containing(zone, moment) is some(day)
+    and saved_count(state, code, day.start, day.end) > 20_000
+}
+
 // Saves the tips that the station doesn't have yet, and returns how many those were. Call it in a
-// change, which saves none of them if it fails.
-pub fn record(edit state: State, code: Str, moments: [Moment], now: Moment) -> Int {
+// change, which saves none of them if it fails. Only tests pass `max_in_all`.
+pub fn record(
+  edit state: State,
+  code: Str,
+  moments: [Moment],
+  now: Moment,
+  max_in_all: Int = max_per_station,
+) -> Int {
   // The station then has each of these tips, and no other tip has come or gone.
   claim if succeeds {
     every owner: Text, moment: Moment {
@@ -36,11 +52,53 @@ pub fn record(edit state: State, code: Str, moments: [Moment], now: Moment) -> I
   }
 
   claim if succeeds {
-    every moment in moments { state.has_day_for(code, moment) }
+    (every moment in moments { is_good(state, code, moment, now) })
+      and state.tips.count_in(:under(code)) <= max_in_all
   }
 
-  zone = state.station(code).zone()
-  var touched = Set<Day>()
+  // Good tips are only refused if there's no room for them.
+  claim if state.station_row(code) is not none
+      and every moment in moments { is_good(state, code, moment, now) } {
+    succeeds
+      or state.tips.count_in(:under(code)) > max_in_all
+      or any moment in moments { is_in_overfull_day(state, code, moment) }
+  }
+
+  touched = days_of(state.station(code).zone(), moments, now)
+  added = add_new(edit state, code, moments)
+  for day in touched {
+    if count_on(state, code, day) > max_per_day {
+      fail error.conflict(
+        "the day from {day.start} would have over {max_per_day} tips",
+        code: "too_many_tips",
+      )
+    }
+  }
+
+  if state.tips.count_under(code) > max_in_all {
+    fail error.conflict("the station would have over {max_in_all} tips", code: "too_many_tips")
+  }
+
+  added
+}
+
+// Returns the days that these tips are in, and fails if one is in the future or has no day.
+fn days_of(zone: Zone, moments: [Moment], now: Moment) -> Set<Day> {
+  claim succeeds == every moment in moments {
+    moment <= now + 15m and days.containing(zone, moment) is not none
+  }
+
+  claim if succeeds {
+    every moment in moments { days.containing(zone, moment) returns _ }
+  }
+
+  claim if succeeds {
+    every day in result {
+      any moment in moments { days.containing(zone, moment) == day }
+    }
+  }
+
+  var found = Set<Day>()
   for moment in moments {
     if moment > now + max_clock_lead {
       fail error.new(422, "the tip at {moment} is in the future", code: "future_tip")
@@ -51,24 +109,27 @@ pub fn record(edit state: State, code: Str, moments: [Moment], now: Moment) -> I
       "the tip at {moment} isn't in a day of 23, 24 or 25 hours",
       code: "irregular_day",
     )
-    touched.add(day)
+    found.add(day)
   }
 
-  added = add_new(edit state, code, moments)
-  for day in touched {
-    if state.tips.all().from((code, day.start)).before((code, day.end)).count() > max_per_day {
-      fail error.conflict(
-        "the day from {day.start} would have over {max_per_day} tips",
-        code: "too_many_tips",
-      )
-    }
+  found
+}
+
+fn count_on(state: State, code: Str, day: Day) -> Int {
+  claim result <= saved_count(state, code, day.start, day.end)
+
+  walk = state.tips.all().from((code, day.start)).before((code, day.end))
+  proof {
+    listed = walk.rows_left().keys()
+    keys = state.tips.entries()
+      .filter(row => row.0.0 == code and day.start <= row.0.1 < day.end)
+      .map(row => row.0)
+    pigeonhole(listed, key => key, keys)
+    prove listed.size <= saved_count(state, code, day.start, day.end)
+    prove listed.size == walk.rows_left().size()
   }
 
-  if state.tips.count_under(code) > max_per_station {
-    fail error.conflict("the station would have over {max_per_station} tips", code: "too_many_tips")
-  }
-
-  added
+  walk.count()
 }
 
 fn add_new(edit state: State, code: Str, moments: [Moment]) -> Int {
