@@ -1,4 +1,5 @@
 import tasks
+import time
 import server/scenarios { Reply, TestClient, anonymous, power_loss, start }
 import ./network {
   log_in, logger_for, post_tips, set_up_station, tenths_on, upload_files, with_server,
@@ -84,9 +85,10 @@ test "only a logger whose key is live sends tips, and it can't read totals" with
   })
 }
 
-// Three batches of two tips, each of which shares one with the next.
+// Three batches of two tips, each of which shares one with the next. The middle one is a file.
 fn post_batch(logger: TestClient, batch: Int) -> Reply {
-  post_tips(logger, ["2027-02-01T12:0{batch}:00Z", "2027-02-01T12:0{batch + 1}:00Z"])
+  pair: List<Text> = ["2027-02-01T12:0{batch}:00Z", "2027-02-01T12:0{batch + 1}:00Z"]
+  if batch == 1 { upload_files(logger, [pair.join("\n")]) } else { post_tips(logger, pair) }
 }
 
 test "overlapping batches that arrive together count each tip once" with scenarios {
@@ -140,5 +142,36 @@ test "an upload is one file, which may be empty, and a bad one saves nothing" wi
     expect upload_files(logger, [good.repeat(20_001)]).status() == 413
     expect upload_files(admin, [good]).status() == 401
     expect tenths_on(admin, "kew", "2027-02-02") == 0
+  })
+}
+
+test "a form that's cut short saves nothing, wherever it ends" with scenarios {
+  with_server(() => {
+    admin = log_in("admin")
+    logger =
+      set_up_station(admin, "kew").with_header("content-type", "multipart/form-data; boundary=edge")
+    form = "--edge\r\nContent-Disposition: form-data; name=\"file\"; filename=\"a.csv\"\r\n\r\n"
+      + "2027-02-01T12:00:00Z\r\n2027-02-01T12:05:00Z\r\n--edge--"
+    for size in 0..form.size {
+      expect logger.call_with_bytes("POST", "/uploads", form.bytes[..size]).status() == 400
+    }
+
+    expect logger.call_with_bytes("POST", "/uploads", form).int_at("added") == 2
+  })
+}
+
+test "a batch that would overfill a day saves none of its tips, by either route" with scenarios {
+  set_time_limit(120s)
+  with_server(() => {
+    admin = log_in("admin")
+    logger = set_up_station(admin, "kew", bucket: 1)
+    nine_am = time.parse("2027-02-01T09:00:00Z") else panic("not a timestamp")
+    all_but_one = List.filled_by(19_999, i => time.format(nine_am + 1s * i))
+    expect upload_files(logger, [all_but_one.join("\n")]).int_at("added") == 19_999
+
+    batch: List<Text> = ["2027-02-02T08:00:00Z", "2027-02-02T08:01:00Z", "2027-02-02T09:00:00Z"]
+    expect post_tips(logger, batch).text_at("error") == "too_many_tips"
+    expect upload_files(logger, [batch.join("\n")]).text_at("error") == "too_many_tips"
+    expect post_tips(logger, batch[1..]).int_at("added") == 2
   })
 }

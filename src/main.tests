@@ -38,6 +38,14 @@ fn set_up(name: Str) -> Customer {
   }
 }
 
+// The search can't write a file, so it repeats the set-up's. A second station's logger doesn't have
+// those tips yet.
+fn set_up_for_search(name: Str) -> Customer {
+  var customer = set_up(name)
+  customer.people.push(set_up_station(log_in(name), "{name}-dry", "America/New_York"))
+  customer
+}
+
 test "no route lets a logger read totals, or reach another station" with scenarios {
   set_time_limit(5m)
   access_test.run(with_server, set_up, [:shared("GET /sign-in")])
@@ -46,7 +54,5 @@ test "no route lets a logger read totals, or reach another station" with scenari
 test "no sequence of requests breaks a rule, panics or gets a 500" (seed: request_search.Seed)
     with scenarios {
   set_time_limit(120s)
-
-  // The search can only repeat the set-up's file, whose tips are already saved.
-  request_search.run(with_server, seed, set_up, except: ["POST /uploads"], requests: 300)
+  request_search.run(with_server, seed, set_up_for_search, requests: 300)
 }

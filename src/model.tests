@@ -1,0 +1,118 @@
+// Runs generated posts, uploads and power cuts on the server and on a plain set of tips, and
+// compares each receipt and both sheets. The model uses none of the program's code.
+import csv
+import time
+import server/scenarios { Reply, TestClient, power_loss, start }
+import ./network { log_in, post_tips, set_up_station, upload_files, with_server }
+
+// One code starts with the other, so their tips are next to each other in the table. `edges` are
+// the four 9 a.m.s around the days from 2026-10-24 to 2026-10-26, in hours after `midnight`.
+table Gauge | code: Str | zone: Str          | bucket: Int | edges: [Int; 4] {
+  london    | "kew"     | "Europe/London"    | 2           | [8, 32, 57, 81]
+  boston    | "kew-2"   | "America/New_York" | 5           | [13, 37, 61, 85]
+}
+
+const midnight = Moment.from_seconds(1_792_713_600)  // 2026-10-23, in UTC
+
+// Few values, so that tips repeat. They fall on both sides of the edges of hours and days.
+type Hour = Int where 30 <= it <= 38 or 47 <= it <= 50 or 56 <= it <= 62
+data DrawnTip { hour: Hour, is_just_before: Bool }
+type DrawnTips = List<DrawnTip> where it.size <= 6
+
+table Flaw  | timestamp: Str         | status: Int {
+  no_offset | "2026-10-25T01:30:00"  | 400
+  future    | "2030-01-01T00:00:00Z" | 422
+}
+
+type Route = live | file | file_with_header
+data Batch { gauge: Gauge, route: Route, tips: DrawnTips }
+type Action = send(Batch) | send_flawed(Batch, Flaw) | cut_power
+type Actions = List<Action> where it.size <= 12
+
+fn Batch.moments(self) -> List<Moment> {
+  @tips.map(tip => midnight + 1h * tip.hour - if tip.is_just_before { 1us } else { 0s })
+}
+
+fn send(logger: TestClient, batch: Batch, last_rows: List<Text> = []) -> Reply {
+  rows = batch.moments().map(moment => time.format(moment)) + last_rows
+  match batch.route {
+    :live => post_tips(logger, rows)
+    :file => upload_files(logger, [rows.join("\n")])
+    :file_with_header => {
+      lines = rows.map(row => "{row},3.1\r\n")
+      upload_files(logger, ["timestamp,volts\r\n{lines.join("")}"])
+    }
+  }
+}
+
+data Row is csv.Csv {
+  station: Text,
+  date: Text,
+  start: Moment,
+  end: Moment,
+  hours: Int,
+  tips: Int,
+  tenths_mm: Int,
+}
+
+fn expected_row(saved: Set<(Gauge, Moment)>, gauge: Gauge, day: Int, from: Int, to: Int) -> Row {
+  (begins, end) = (midnight + 1h * from, midnight + 1h * to)
+  tips = saved.count(((owner, tip)) => owner == gauge and begins <= tip < end)
+  Row {
+    station: gauge.code,
+    date: "2026-10-{24 + day}",
+    start: begins,
+    end,
+    hours: to - from,
+    tips,
+    tenths_mm: tips * gauge.bucket,
+  }
+}
+
+fn check_sheets(coordinator: TestClient, saved: Set<(Gauge, Moment)>) {
+  var daily = List<Row>(), hourly = List<Row>()
+  for gauge in Gauge.all {
+    for day in 0..3 {
+      (from, to) = (gauge.edges[day], gauge.edges[day + 1])
+      daily.push(expected_row(saved, gauge, day, from, to))
+      for hour in from..to { hourly.push(expected_row(saved, gauge, day, hour, hour + 1)) }
+    }
+  }
+
+  dates = "from=2026-10-24&to=2026-10-26"
+  expect csv.decode<Row>(coordinator.get("/exports/daily.csv?{dates}").body, ',') == daily
+  expect csv.decode<Row>(coordinator.get("/exports/hourly.csv?{dates}").body, ',') == hourly
+}
+
+test "the server agrees with a plain set of tips" (actions: Actions) with scenarios {
+  set_time_limit(120s)
+  with_server(() => {
+    admin = log_in("admin")
+    loggers = Gauge.all.map(gauge => set_up_station(admin, gauge.code, gauge.zone, gauge.bucket))
+
+    // An earlier tip starts each station's record, so the sheets have all three days.
+    for logger in loggers { _ = post_tips(logger, ["2026-01-01T00:00:00Z"]) }
+
+    var saved = Set<(Gauge, Moment)>()
+    for action in actions {
+      match action {
+        :send(batch) => {
+          known = saved.size
+          for moment in batch.moments() { saved.add((batch.gauge, moment)) }
+          receipt = send(loggers[Int(batch.gauge)], batch)
+          expect receipt.int_at("added") == saved.size - known
+          expect receipt.int_at("duplicates") == batch.tips.size - (saved.size - known)
+        }
+        :send_flawed(batch, flaw) => {
+          expect send(loggers[Int(batch.gauge)], batch, [flaw.timestamp]).status() == flaw.status
+        }
+        :cut_power => {
+          power_loss()
+          start([])
+        }
+      }
+    }
+
+    check_sheets(admin, saved)
+  })
+}
