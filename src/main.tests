@@ -1,9 +1,10 @@
-// These two tests find each route by themselves, including any that's added later. If one can't
+// These tests find each route by themselves, including any that's added later. If one can't
 // make a request work, send that route one in `set_up`.
 import json
 import server/access_test { Customer }
 import server/request_search
-import server/scenarios
+import server/scenarios { anonymous }
+import server/two_worlds
 import ./network {
   add_coordinator, add_station, log_in, logger_for, post_tips, set_up_station, upload_files,
   with_server,
@@ -55,4 +56,25 @@ test "no sequence of requests breaks a rule, panics or gets a 500" (seed: reques
     with scenarios {
   set_time_limit(120s)
   request_search.run(with_server, seed, set_up_for_search, requests: 300)
+}
+
+// A receipt counts duplicates, so it's the likeliest reply to give another station's rain away.
+test "neither a stranger nor another station's logger can tell that it has rained" with scenarios {
+  set_time_limit(120s)
+  two_worlds.run(with_server, worlds => {
+    admin = log_in("admin")
+    (logger, neighbour) = (set_up_station(admin, "kew-2"), set_up_station(admin, "kew"))
+    _ = worlds.secretly(owner: admin, outsiders: [neighbour, anonymous()], () => post_tips(logger, [
+      "2027-03-01T08:00:00Z", "2027-03-01T09:00:00Z",
+    ]))
+
+    _ = post_tips(neighbour, ["2027-03-01T08:00:00Z", "2027-03-01T08:30:00Z"])
+    _ = upload_files(neighbour, ["2027-03-01T09:00:00Z\n"])
+    _ = post_tips(neighbour, ["2030-01-01T00:00:00Z"])
+    worlds.also_get([
+      "/stations/kew-2/days/2027-03-01",
+      "/exports/daily.csv?from=2027-03-01&to=2027-03-02",
+      "/exports/hourly.csv?from=2027-03-01&to=2027-03-02",
+    ])
+  })
 }
