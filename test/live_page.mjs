@@ -1,0 +1,165 @@
+// Opens the storm page that the built server sends, and runs its script while tips arrive and
+// connections fail. live_page.sh starts this, with the program's path in PROGRAM and its URL in URL.
+import assert from "node:assert/strict";
+import { spawn } from "node:child_process";
+import { once } from "node:events";
+import { after, before, test } from "node:test";
+import { setTimeout as sleep } from "node:timers/promises";
+import { Tab, speed } from "./tab.mjs";
+
+const origin = process.env.URL;
+let server;
+
+async function startServer() {
+  const env = { ...process.env, ADMIN_NAME: "admin", ADMIN_PASSWORD: "admin password" };
+  server = spawn(process.env.PROGRAM, { env, stdio: ["ignore", "pipe", "ignore"] });
+  await once(server.stdout, "data", { signal: AbortSignal.timeout(30_000) });
+}
+
+async function killServer() {
+  if (server.kill("SIGKILL")) await once(server, "exit");
+}
+
+before(startServer);
+after(killServer);
+process.on("exit", () => server.kill("SIGKILL"));
+
+async function post(path, headers, body) {
+  const response = await fetch(origin + path, {
+    method: "POST",
+    headers: { ...headers, "content-type": "application/json" },
+    body: JSON.stringify(body),
+  });
+  assert.ok(response.ok, `POST ${path} got ${response.status}`);
+  return response;
+}
+
+async function until(what, condition) {
+  const deadline = performance.now() + 20_000;
+  while (!condition()) {
+    assert.ok(performance.now() < deadline, `gave up waiting until ${what}`);
+    await sleep(5);
+  }
+}
+
+let stationCount = 0;
+
+// Runs `scene` with a new station, and a page that has loaded its table once and is idle.
+function pageTest(title, scene) {
+  test(title, async (t) => {
+    const login = await post("/login", {}, { name: "admin", password: "admin password" });
+    const session = { cookie: login.headers.get("set-cookie").split(";")[0] };
+    const code = `gauge-${++stationCount}`;
+    await post("/stations", session, { code, name: code, time_zone: "UTC", bucket_tenths_mm: 2 });
+    const { key } = await (await post(`/stations/${code}/keys`, session, { label: "a" })).json();
+
+    const tab = new Tab(origin, session.cookie);
+    t.after(() => tab.close());
+    await tab.open();
+    const row = () => tab.elements.get("storm").innerHTML?.split("<tr>").find((text) => {
+      return text.includes(`<small>${code}</small>`);
+    });
+    await until("the table has loaded", row);
+    await sleep(4000 / speed);
+
+    // The page shows each station's last tip, which doesn't depend on when this runs.
+    const minute = (n) => String(n).padStart(2, "0");
+    const logger = { authorization: `Bearer ${key}` };
+    await scene({
+      tab,
+      tip: (n) => post("/tips", logger, { tips: [`2026-01-01T12:${minute(n)}:00Z`] }),
+      shows: (n) => until(`tip ${n} shows`, () => row().includes(`2026-01-01 12:${minute(n)}`)),
+      warns: () => until("the page warns", () => !tab.elements.get("offline").hidden),
+      stopsWarning: () => until("the warning goes", () => tab.elements.get("offline").hidden),
+      signOut: () => post("/logout", session, {}),
+    });
+  });
+}
+
+const unavailable = () => new Response("", { status: 503 });
+
+pageTest("each tip shows without a reload", async ({ tab, tip, shows }) => {
+  for (const n of [1, 2]) {
+    await tip(n);
+    await shows(n);
+    assert.ok(tab.elements.get("offline").hidden);
+  }
+});
+
+pageTest("a tip that arrives while the table is loading shows too", async ({ tab, tip, shows }) => {
+  let isFirstLoad = true;
+  tab.network = async (path, send) => {
+    const response = await send();
+    if (isFirstLoad) {
+      isFirstLoad = false;
+      await tip(2);
+
+      // The server tells the page within a second.
+      await sleep(1500);
+    }
+    return response;
+  };
+  await tip(1);
+  await shows(2);
+});
+
+pageTest("in a storm, the table loads at most every two seconds", async ({ tab, tip, shows }) => {
+  const loads = [];
+  tab.network = (path, send) => {
+    loads.push(performance.now() * speed);
+    return send();
+  };
+  for (let n = 1; n <= 40; n++) {
+    await tip(n);
+    await sleep(30);
+  }
+  await shows(40);
+
+  // A timer is rounded to whole milliseconds of real time.
+  assert.ok(loads.length > 1);
+  for (let i = 1; i < loads.length; i++) assert.ok(loads[i] - loads[i - 1] > 2000 - 2 * speed);
+});
+
+pageTest("a failed load is tried again, with no new tip to prompt it", async (page) => {
+  page.tab.network = unavailable;
+  await page.tip(1);
+  await page.warns();
+  page.tab.network = (path, send) => send();
+  await page.shows(1);
+  await page.stopsWarning();
+});
+
+pageTest("the page warns while the server is down, and then catches up", async (page) => {
+  await killServer();
+  await page.warns();
+  await startServer();
+  await page.tip(1);
+  await page.shows(1);
+  await page.stopsWarning();
+});
+
+pageTest("the page warns while its stream is refused, and keeps asking", async (page) => {
+  let refusals = 0;
+  page.tab.network = (path, send) => {
+    if (path !== "/live/events") return send();
+    refusals += 1;
+    return unavailable();
+  };
+  page.tab.breakStream();
+  await page.warns();
+  await until("it has asked three times", () => {
+    assert.ok(!page.tab.elements.get("offline").hidden, "the warning went with no stream open");
+    return refusals >= 3;
+  });
+
+  page.tab.network = (path, send) => send();
+  await page.stopsWarning();
+  await page.tip(1);
+  await page.shows(1);
+});
+
+pageTest("a page whose session has ended goes to the sign-in form", async ({ tab, signOut }) => {
+  await signOut();
+  tab.breakStream();
+  await until("the page has left", () => tab.address === "/sign-in");
+});
