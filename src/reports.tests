@@ -65,6 +65,19 @@ test "an export that can't be made is refused, and never cut short" with scenari
   })
 }
 
+test "a sheet's limit is on the days that it has, added up over the stations" with scenarios {
+  with_server(() => {
+    admin = log_in("admin")
+    _ = post_tips(set_up_station(admin, "kew"), ["1000-01-01T00:00:00Z"])
+    _ = post_tips(set_up_station(admin, "wick"), ["2000-01-01T00:00:00Z"])
+
+    // These are one day over: 5,001 + 5,000, and 249,999 + 2. test/largest.py has a full sheet.
+    hourly = admin.get("/exports/hourly.csv?from=1999-12-31&to=2013-09-08")
+    daily = admin.get("/exports/daily.csv?from=1315-07-14&to=2000-01-02")
+    expect hourly.text_at("error") == "too_many_rows" and daily.text_at("error") == "too_many_rows"
+  })
+}
+
 data Row is csv.Csv { date: Date, start: Moment, end: Moment, tips: Int, tenths_mm: Int }
 
 // Each is 9 a.m. on the day before a change of the clocks.
