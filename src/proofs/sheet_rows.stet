@@ -46,11 +46,8 @@ proof fn next_day_joins(
 
   if rows.size > 0 {
     if state.zone_of(code) is some(zone) { days.days_meet(zone, more[0].date) }
-    prove more[0].date.plus_days(-1) == rows[rows.size - 1].date
-    prove rows[rows.size - 1].total.end == more[0].total.start
   }
 
-  prove is_unbroken(state, code, rows + more, first, next)
   prove every date: Date {
     rain_on(rows + more, date)
       == if time.epoch_day(date) < next { rain_on(rows, date) } else { rain_on(more, date) }
