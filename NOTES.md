@@ -37,6 +37,8 @@
   real zone's do. The storm page shows a dash for an irregular day.
 - A station's rows in an export start on the day that it was added, or the day of its first tip if
   that's earlier, and stop with the day under way. A late tip changes a day that has already ended.
+- Days are worked out by the zone rules that are built into the program, so a rebuild that corrects a
+  zone's past can move saved tips to another day.
 - The storm page shows millimetres, with the station that's had the most rain in its current day first.
 - Every coordinator manages every station. A logger's key goes on working after the coordinator who
   made it has been removed, until it's revoked.
