@@ -25,6 +25,17 @@ test "a row that isn't a tip is refused by its line" {
   expect complaint_about([0xff, 0xfe]) == "the file isn't UTF-8 text"
 }
 
+test "a tip that has run into the row before it refuses the file" {
+  // The power failed partway through 3.1, and the logger then carried on where it had stopped.
+  torn = "2026-02-01T00:00:00Z,3.1\n2026-02-01T00:01:00Z,3.2026-02-01T00:09:00Z,3.1\n"
+  expect complaint_about(torn).starts_with("line 2: two rows")
+}
+
+test "a tip that a stray quote has taken into the row before it refuses the file" {
+  dittos = "2026-02-01T00:00:00Z,hail\n2026-02-01T00:01:00Z,\"\n2026-02-01T00:02:00Z,\"\n"
+  expect complaint_about(dittos).starts_with("line 2: a quoted cell")
+}
+
 type Micros = Int where 0 <= it <= 4_000_000_000_000_000
 
 test "every tip that's written is read back" (tips: List<Micros>, has_header: Bool) {
