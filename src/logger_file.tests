@@ -44,4 +44,59 @@ test "every tip that's written is read back" (tips: List<Micros>, has_header: Bo
   expect read_tips(header + moments.map(moment => time.format(moment)).join("\n")) == moments
 }
 
+// What a logger writes after each timestamp.
+table Layout | header: Str               | rest: Str {
+  bare       | "timestamp"               | ""
+  volts      | "timestamp,volts"         | ",3.1"
+  blank      | "timestamp,note"          | ","
+  quoted     | "timestamp,volts,note"    | `,3.1,"wet, cold"`
+  two_clocks | "timestamp,local,checked" | ",2026-02-01 01:00:00,2026-01-31T09:00:00Z"
+}
+
+type Damage = intact | no_line_break | cut_off_after(Kept) | stray_quote
+type Kept = Int where 0 <= it <= 64
+
+fn damaged(row: Str, damage: Damage) -> Text {
+  match damage {
+    :intact => "{row}\r\n"
+    :no_line_break => row
+    :cut_off_after(kept) => row.first_bytes(kept)
+    :stray_quote => "{row.cut_last(',').0},\"\r\n"
+  }
+}
+
+fn tip_in_minute(minute: Int) -> Moment { Moment.from_seconds(1_769_904_000) + 1m * minute }
+
+test "a damaged file is refused, or else gives every tip whose timestamp is in it" (
+  layout: Layout,
+  header_damage: Damage?,
+  damages: List<Damage>,
+) {
+  tips = List.filled_by(damages.size + 1, minute => tip_in_minute(minute))
+  rows = tips.map(tip => "{time.format(tip)}{layout.rest}")
+  var file = header_damage.map(damage => damaged(layout.header, damage)) else ""
+  for i, damage in damages { file.add(damaged(rows[i], damage)) }
+
+  // Without one whole row, nothing says what the others should look like.
+  file.add("\r\n{rows[damages.size]}")
+  found = read_tips(file) catch _ { return }
+  expect found == tips.filter(tip => file.contains(time.format(tip)))
+}
+
+test "whole rows are read, whatever their other columns hold" {
+  layout = each(Layout.all)
+  header = each("", "{layout.header},remark\n"[..])
+
+  // A row may leave out its last column, or else use it for a time.
+  (usual, remark) =
+    each(("", ",hail"), ("", ",\"hail,\nthen sleet\""), (",", ",cleaned at 2026-02-01T00:00:30Z"))
+
+  tips = List.filled_by(3, minute => tip_in_minute(minute))
+  rows = tips.map(tip => {
+    "{time.format(tip)}{layout.rest}{if tip == tips[1] { remark } else { usual }}"
+  })
+
+  expect read_tips("{header}{rows.join("\n")}") == tips
+}
+
 test "no file causes a panic" (file: List<u8>) { _ = complaint_about(file) }
