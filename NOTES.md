@@ -30,6 +30,10 @@
 - A tip may be any age, but at most 15 minutes ahead of the server's clock.
 - One bad tip or row refuses its whole request or file, and the error names it. It's always safe to
   send either again.
+- A file is refused if a tip seems to be hidden in another column: if its header has a date and time
+  in it, if a quoted cell runs on into a line that has one, or if a row has both more columns and more
+  of them than other rows. A hidden tip can still be missed if its own row is cut off, or if the
+  file's whole rows differ in length, or there are none.
 - An hour lasts 60 minutes and starts on the station's own clock's hour. One that the clocks repeat is
   two rows, told apart by their offsets. Where they change partway through an hour, as on the Chatham
   Islands, that hour runs on through the change.

@@ -2,26 +2,62 @@
 // column. The first row may be a header, whose first column is called "timestamp".
 import csv
 import error
-import time
+import time { Date, TimeOfDay }
 
-// A file with any other row is refused whole, since skipping the row could lose rain unnoticed.
+// A file with any other row is refused whole, since skipping the row could lose rain unnoticed. So
+// is one that seems to have a tip in another column.
 pub fn read_tips(content: [u8]) -> List<Moment> {
   text = content.utf8() else fail error.bad_request("the file isn't UTF-8 text", code: "bad_file")
   var rows = csv.reader(text, ','), moments = List<Moment>(), is_first = true
+  var shapes = List<Shape>()
   while (rows.next() catch e { fail bad_line(e.line, e.kind.message()) }) {
     may_be_header = replace(edit is_first, false)
     if rows.row.all(cell => cell.is_blank()) { continue }
+    if rows.row.any(cell => count_times(cell.cut('\n').1 else "") > 0) {
+      fail bad_line(rows.line, "a quoted cell runs on into a line that has a time")
+    }
+
     first_cell = rows.row[0].trim()
-    if may_be_header and first_cell.equals_no_case_ascii("timestamp") { continue }
+    times = rows.row.sum(cell => count_times(cell))
+    if may_be_header and first_cell.equals_no_case_ascii("timestamp") {
+      if times > 0 { fail joined_rows(rows.line) }
+      continue
+    }
+
     moment = time.parse(first_cell) else fail bad_line(
       rows.line,
       "must start with a time and its offset, such as 2026-10-25T01:30:00+01:00",
     )
     moments.push(moment)
+    shapes.push(Shape { line: rows.line, columns: rows.row.size, times })
   }
 
+  if find_joined_rows(shapes) is some(line) { fail joined_rows(line) }
   moments
 }
+
+data Shape { line: Int, columns: Int, times: Int }
+
+// A logger that loses power partway through a row writes its next on the same line. A whole row may
+// have an extra column, or an extra time, so it takes both to tell.
+fn find_joined_rows(shapes: [Shape]) -> Int? {
+  fewest_columns = try shapes.map(shape => shape.columns).min()
+  fewest_times = try shapes.map(shape => shape.times).min()
+  shapes.first_where(shape => shape.columns > fewest_columns and shape.times > fewest_times)?.line
+}
+
+// How often something like 2026-10-25T01:30 is in a cell, whatever is on either side of it.
+fn count_times(cell: [u8]) -> Int {
+  var count = 0
+  for at in 0..cell.size - 15 {
+    text = cell[at..at + 16]
+    if Date.parse(text[..10]) is not none and TimeOfDay.parse(text[11..]) is not none { count += 1 }
+  }
+
+  count
+}
+
+fn joined_rows(line: Int) -> error.Error { bad_line(line, "two rows have run together") }
 
 fn bad_line(line: Int, reason: error.Sentence) -> error.Error {
   error.bad_request("line {line}: {reason}", code: "bad_file")

@@ -29,6 +29,9 @@ test "a tip that has run into the row before it refuses the file" {
   // The power failed partway through 3.1, and the logger then carried on where it had stopped.
   torn = "2026-02-01T00:00:00Z,3.1\n2026-02-01T00:01:00Z,3.2026-02-01T00:09:00Z,3.1\n"
   expect complaint_about(torn).starts_with("line 2: two rows")
+
+  after_header = "timestamp,local2026-02-01T00:00:00Z,20\n2026-02-01T00:01:00Z,2026-02-01 01:01:00"
+  expect complaint_about(after_header).starts_with("line 1: two rows")
 }
 
 test "a tip that a stray quote has taken into the row before it refuses the file" {
@@ -67,7 +70,7 @@ fn damaged(row: Str, damage: Damage) -> Text {
 
 fn tip_in_minute(minute: Int) -> Moment { Moment.from_seconds(1_769_904_000) + 1m * minute }
 
-test "a damaged file is refused, or else gives every tip whose timestamp is in it" (
+test "a damaged file is refused, or else gives every tip that can be told from its other cells" (
   layout: Layout,
   header_damage: Damage?,
   damages: List<Damage>,
@@ -75,12 +78,21 @@ test "a damaged file is refused, or else gives every tip whose timestamp is in i
   tips = List.filled_by(damages.size + 1, minute => tip_in_minute(minute))
   rows = tips.map(tip => "{time.format(tip)}{layout.rest}")
   var file = header_damage.map(damage => damaged(layout.header, damage)) else ""
-  for i, damage in damages { file.add(damaged(rows[i], damage)) }
+
+  // A row that's cut off, and is on the same line as another, may look like that one's last cell.
+  var may_be_missed = List<Moment>()
+  for i, damage in damages {
+    is_cut_off = damage is :cut_off_after(kept) and kept < rows[i].size
+    is_mid_line = not file.is_empty() and not file.ends_with("\n")
+    if is_cut_off and is_mid_line { may_be_missed.push(tips[i]) }
+    file.add(damaged(rows[i], damage))
+  }
 
   // Without one whole row, nothing says what the others should look like.
   file.add("\r\n{rows[damages.size]}")
   found = read_tips(file) catch _ { return }
-  expect found == tips.filter(tip => file.contains(time.format(tip)))
+  missed = may_be_missed.filter(tip => not found.has(tip))
+  expect found == tips.filter(tip => file.contains(time.format(tip)) and not missed.has(tip))
 }
 
 test "whole rows are read, whatever their other columns hold" {
