@@ -158,6 +158,12 @@ pageTest("the page warns while its stream is refused, and keeps asking", async (
   await page.shows(1);
 });
 
+pageTest("a tip shows even if the stream has died without a word", async ({ tab, tip, shows }) => {
+  tab.silenceStream();
+  await tip(1);
+  await shows(1);
+});
+
 pageTest("a page whose session has ended goes to the sign-in form", async ({ tab, signOut }) => {
   await signOut();
   tab.breakStream();

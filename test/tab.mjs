@@ -18,6 +18,7 @@ export class Tab {
   #cookie;
   #closing = new AbortController();
   #stream;
+  #silencedStream;
 
   constructor(origin, cookie) {
     this.#origin = origin;
@@ -50,6 +51,11 @@ export class Tab {
 
   breakStream() {
     this.#stream.abort();
+  }
+
+  // As when a laptop wakes or a router forgets the connection: no more events, and no error either.
+  silenceStream() {
+    this.#silencedStream = this.#stream;
   }
 
   close() {
@@ -88,22 +94,23 @@ export class Tab {
       }
 
       async #connect(path) {
-        tab.#stream = new AbortController();
-        const response = await tab.#fetch(path, tab.#stream.signal).catch(() => null);
+        const stream = (tab.#stream = new AbortController());
+        const response = await tab.#fetch(path, stream.signal).catch(() => null);
         if (response) {
           const isStream = response.headers.get("content-type") === "text/event-stream";
           if (response.status !== 200 || !isStream) return this.#enter(EventSource.CLOSED, "error");
           this.#enter(EventSource.OPEN, "open");
-          await this.#read(response.body).catch(() => {});
+          await this.#read(response.body, stream).catch(() => {});
         }
 
         this.#enter(EventSource.CONNECTING, "error");
         tab.#after(3000).then(() => this.#connect(path));
       }
 
-      async #read(body) {
+      async #read(body, stream) {
         let unread = "";
         for await (const text of body.pipeThrough(new TextDecoderStream())) {
+          if (stream === tab.#silencedStream) continue;
           const blocks = (unread + text).split("\n\n");
           unread = blocks.pop();
           for (const block of blocks.filter((block) => /^data:/m.test(block))) {
