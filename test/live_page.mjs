@@ -53,26 +53,35 @@ function pageTest(title, scene) {
     await post("/stations", session, { code, name: code, time_zone: "UTC", bucket_tenths_mm: 2 });
     const { key } = await (await post(`/stations/${code}/keys`, session, { label: "a" })).json();
 
-    const tab = new Tab(origin, session.cookie);
-    t.after(() => tab.close());
-    await tab.open();
-    const row = () => tab.elements.get("storm").innerHTML?.split("<tr>").find((text) => {
-      return text.includes(`<small>${code}</small>`);
-    });
-    await until("the table has loaded", row);
-    await sleep(4000 / speed);
-
     // The page shows each station's last tip, which doesn't depend on when this runs.
     const minute = (n) => String(n).padStart(2, "0");
     const logger = { authorization: `Bearer ${key}` };
-    await scene({
-      tab,
-      tip: (n) => post("/tips", logger, { tips: [`2026-01-01T12:${minute(n)}:00Z`] }),
-      shows: (n) => until(`tip ${n} shows`, () => row().includes(`2026-01-01 12:${minute(n)}`)),
-      warns: () => until("the page warns", () => !tab.elements.get("offline").hidden),
-      stopsWarning: () => until("the warning goes", () => tab.elements.get("offline").hidden),
-      signOut: () => post("/logout", session, {}),
-    });
+
+    async function openPage(name = "the page") {
+      const tab = new Tab(origin, session.cookie);
+      t.after(() => tab.close());
+      await tab.open();
+      const row = () => tab.elements.get("storm").innerHTML?.split("<tr>").find((text) => {
+        return text.includes(`<small>${code}</small>`);
+      });
+      await until(`${name} has loaded its table`, row);
+      await sleep(4000 / speed);
+
+      const hasTip = (n) => row().includes(`2026-01-01 12:${minute(n)}`);
+      const isWarning = () => !tab.elements.get("offline").hidden;
+      return {
+        tab,
+        openPage,
+        tip: (n) => post("/tips", logger, { tips: [`2026-01-01T12:${minute(n)}:00Z`] }),
+        shows: (n) => until(`${name} shows tip ${n}`, () => hasTip(n)),
+        warns: () => until(`${name} warns`, isWarning),
+        showsOrWarns: (n) => until(`${name} shows tip ${n} or warns`, () => hasTip(n) || isWarning()),
+        stopsWarning: () => until(`${name} stops warning`, () => !isWarning()),
+        signOut: () => post("/logout", session, {}),
+      };
+    }
+
+    await scene(await openPage());
   });
 }
 
@@ -162,6 +171,44 @@ pageTest("a tip shows even if the stream has died without a word", async ({ tab,
   tab.silenceStream();
   await tip(1);
   await shows(1);
+});
+
+// What may become of a request.
+const outcomes = {
+  works: (send) => send(),
+  "is refused": unavailable,
+  fails: () => Promise.reject(new TypeError("fetch failed")),
+  hangs: () => new Promise(() => {}),
+};
+
+// A proxy that buffers may pass on a stream's headers, and none of its events.
+const streamOutcomes = {
+  ...outcomes,
+  "is mute": () => {
+    return new Response(new ReadableStream(), { headers: { "content-type": "text/event-stream" } });
+  },
+};
+
+pageTest("whatever fails, a page is current or warns, and then recovers", async ({ openPage, tip }) => {
+  const cases = ["breakStream", "silenceStream"].flatMap((loss) => {
+    return Object.keys(streamOutcomes).flatMap((stream) => {
+      return Object.keys(outcomes).map((table) => ({ loss, stream, table }));
+    });
+  });
+  const pages = await Promise.all(cases.map((faults) => openPage(JSON.stringify(faults))));
+  for (const [i, { loss, stream, table }] of cases.entries()) {
+    pages[i].tab.network = (path, send) => {
+      return (path === "/live/events" ? streamOutcomes[stream] : outcomes[table])(send);
+    };
+    pages[i].tab[loss]();
+  }
+  await tip(1);
+  await Promise.all(pages.map((page) => page.showsOrWarns(1)));
+
+  // The requests that hung never end.
+  for (const { tab } of pages) tab.network = (path, send) => send();
+  await tip(2);
+  await Promise.all(pages.map((page) => page.shows(2).then(page.stopsWarning)));
 });
 
 pageTest("a page whose session has ended goes to the sign-in form", async ({ tab, signOut }) => {

@@ -1,7 +1,6 @@
 // Just enough of a browser's tab to run a page's script: elements by id, fetch, EventSource and
 // timers. A script that uses anything else fails, so add that here when the page needs it.
 import assert from "node:assert/strict";
-import { setTimeout as sleep } from "node:timers/promises";
 import vm from "node:vm";
 
 // The page's timers run this many times as fast as real ones.
@@ -16,7 +15,7 @@ export class Tab {
 
   #origin;
   #cookie;
-  #closing = new AbortController();
+  #isClosed = false;
   #stream;
   #silencedStream;
 
@@ -43,8 +42,9 @@ export class Tab {
       document: { getElementById: (id) => this.elements.get(id) ?? null },
       location: { assign: (path) => this.#leave(path) },
       fetch: (path, options) => this.#fetch(path, options?.signal),
-      setTimeout: (callback, ms) => this.#after(ms).then(callback),
-      AbortSignal,
+      setTimeout: (callback, ms) => this.#setTimeout(callback, ms),
+      clearTimeout,
+      AbortSignal: { timeout: (ms) => AbortSignal.timeout(ms / speed) },
       EventSource: this.#eventSourceClass(),
     });
   }
@@ -59,7 +59,7 @@ export class Tab {
   }
 
   close() {
-    this.#closing.abort();
+    this.#isClosed = true;
     this.#stream?.abort();
   }
 
@@ -69,14 +69,16 @@ export class Tab {
   }
 
   // A closed tab's timers never fire.
-  #after(ms) {
-    const timer = sleep(ms / speed, null, { signal: this.#closing.signal });
-    return timer.catch(() => new Promise(() => {}));
+  #setTimeout(callback, ms) {
+    return setTimeout(() => this.#isClosed || callback(), ms / speed).unref();
   }
 
+  // A request that `network` holds up still ends when it's aborted.
   async #fetch(path, signal) {
     const options = { headers: { cookie: this.#cookie }, signal };
-    return this.network(path, () => fetch(this.#origin + path, options));
+    const reply = this.network(path, () => fetch(this.#origin + path, options));
+    const aborted = new Promise((_, reject) => signal?.addEventListener("abort", reject));
+    return Promise.race([reply, aborted]);
   }
 
   // As in the HTML standard, it reconnects after a broken connection, but not after a refusal.
@@ -87,30 +89,37 @@ export class Tab {
       static OPEN = 1;
       static CLOSED = 2;
       readyState = EventSource.CONNECTING;
+      #connection;
 
       constructor(path) {
         super();
         this.#connect(path);
       }
 
+      close() {
+        this.readyState = EventSource.CLOSED;
+        this.#connection.abort();
+      }
+
       async #connect(path) {
-        const stream = (tab.#stream = new AbortController());
-        const response = await tab.#fetch(path, stream.signal).catch(() => null);
+        if (this.readyState === EventSource.CLOSED) return;
+        tab.#stream = this.#connection = new AbortController();
+        const response = await tab.#fetch(path, this.#connection.signal).catch(() => null);
         if (response) {
           const isStream = response.headers.get("content-type") === "text/event-stream";
           if (response.status !== 200 || !isStream) return this.#enter(EventSource.CLOSED, "error");
           this.#enter(EventSource.OPEN, "open");
-          await this.#read(response.body, stream).catch(() => {});
+          await this.#read(response.body).catch(() => {});
         }
 
         this.#enter(EventSource.CONNECTING, "error");
-        tab.#after(3000).then(() => this.#connect(path));
+        tab.#setTimeout(() => this.#connect(path), 3000);
       }
 
-      async #read(body, stream) {
+      async #read(body) {
         let unread = "";
         for await (const text of body.pipeThrough(new TextDecoderStream())) {
-          if (stream === tab.#silencedStream) continue;
+          if (this.#connection === tab.#silencedStream) continue;
           const blocks = (unread + text).split("\n\n");
           unread = blocks.pop();
           for (const block of blocks.filter((block) => /^data:/m.test(block))) {
@@ -120,8 +129,9 @@ export class Tab {
       }
 
       #enter(state, eventName) {
+        if (this.readyState === EventSource.CLOSED) return;
         this.readyState = state;
-        if (!tab.#closing.signal.aborted) this.dispatchEvent(new Event(eventName));
+        if (!tab.#isClosed) this.dispatchEvent(new Event(eventName));
       }
     };
   }
