@@ -44,6 +44,7 @@
 - Days are worked out by the zone rules that are built into the program, so a rebuild that corrects a
   zone's past can move saved tips to another day.
 - The storm page shows millimetres, with the station that's had the most rain in its current day first.
+- If the storm page loses touch with the server, it catches up or warns within about a minute.
 - Every coordinator manages every station. A logger's key goes on working after the coordinator who
   made it has been removed, until it's revoked.
 - A station's code is 1 to 40 lower-case letters, digits or hyphens, and doesn't start with a hyphen.

@@ -173,6 +173,18 @@ pageTest("a tip shows even if the stream has died without a word", async ({ tab,
   await shows(1);
 });
 
+pageTest("in dry weather, the page doesn't warn", async ({ tab }) => {
+  let streams = 0;
+  tab.network = (path, send) => {
+    if (path === "/live/events") streams += 1;
+    return send();
+  };
+  await until("it has replaced its quiet stream twice", () => {
+    assert.ok(tab.elements.get("offline").hidden);
+    return streams >= 2;
+  });
+});
+
 // What may become of a request.
 const outcomes = {
   works: (send) => send(),

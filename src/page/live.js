@@ -2,6 +2,7 @@
 const storm = document.getElementById("storm");
 const warning = document.getElementById("offline");
 let events;
+let watchdog;
 let isWanted = false;
 let isRefreshing = false;
 
@@ -29,16 +30,31 @@ async function refresh() {
   isRefreshing = false;
 }
 
+function unlessHeardWithin(ms, action) {
+  clearTimeout(watchdog);
+  watchdog = setTimeout(action, ms);
+}
+
+// A stream can die with no error, and a script can't see the server's pings. But a new stream starts
+// with an event, so one that has gone quiet is replaced, and its replacement has to speak.
 function listen() {
+  events?.close();
   events = new EventSource("/live/events");
-  events.addEventListener("changed", refresh);
+  unlessHeardWithin(15000, () => {
+    warning.hidden = false;
+    listen();
+  });
+  events.addEventListener("changed", () => {
+    unlessHeardWithin(30000, listen);
+    refresh();
+  });
   events.addEventListener("error", () => {
     warning.hidden = false;
 
     // A browser reconnects by itself, except after a refusal, such as an ended session's.
     if (events.readyState === EventSource.CLOSED) {
       refresh();
-      setTimeout(listen, 5000);
+      unlessHeardWithin(5000, listen);
     }
   });
 }
