@@ -20,6 +20,12 @@ fn reading_of(state: State, code: Str, station: Station, now: Moment) -> Reading
   claim if result.today is some(rain) { tips.is_saved_day(state, code, rain) and rain.day.has(now) }
   claim if result.yesterday is some(rain) { tips.is_saved_day(state, code, rain) }
 
+  // A day that the station has is never left out, and the day before is the one just before.
+  claim if state.has_day_for(code, now) { result.today is not none }
+  claim if result.today is some(rain) and state.has_day_for(code, rain.day.start - 1us) {
+    result.yesterday is some(earlier) and earlier.day.has(rain.day.start - 1us)
+  }
+
   zone = station.zone()
   today = days.containing(zone, now)
   yesterday = if today is some(day) { days.containing(zone, day.start - 1us) } else { none }
