@@ -6,11 +6,27 @@
   allows no such day. So a zone that will have one in the coming year is refused for a new station,
   and a tip on such a day is refused, as is an export that covers one.
 - **Is a day without tips dry, or missing?** A logger only reports tips, so a broken gauge, or a file
-  that hasn't been uploaded yet, looks like no rain. Both are exported as 0.
+  that hasn't been uploaded yet, looks like no rain. Both are exported as 0. Exports leave out the
+  days before a station's record began and those still to come, but a day's JSON gives 0 for them, as
+  does the storm page for a new station's day before. They could say "no record" instead.
 - **Can a station's bucket or zone change?** Either would rewrite totals that the climate office
   already has, so for now neither can. A new gauge is a new station.
 - **Should a false tip be removable,** such as one from cleaning a gauge? The spec has no
   corrections, so a saved tip stays.
+- **Should a very old tip be refused?** Any age is accepted, so that old files can be loaded. But one
+  tip from a logger whose clock has reset to 1970 starts its station's record then, for good. Exports
+  show every day since as dry, and the whole network's is refused for any dates that include an
+  irregular day of that station's. A coordinator could instead give each station a first date.
+- **Should a removed coordinator's keys end?** They go on working, so that loggers in the field do. So
+  someone who kept a key can still add tips, which can't be removed, until it's revoked. A station's
+  list of keys says who made each.
+- **Should a station keep the zone rules that its totals were sent under?** Days are worked out by
+  the rules that are built into the program. A rebuild that corrects a zone's past can move saved
+  tips to another day or make their day irregular, and nobody is told. Saving each day's start and
+  end would prevent that, but would also keep a mistake in the rules.
+- **Do all of a logger's rows have the same columns?** The spec gives no format, so rows may differ,
+  and other columns may hold times. That leaves some damage that can't be seen (below). A fixed
+  format would catch more, but would refuse any logger that doesn't keep to it.
 
 ## Rules that must always hold
 1. Every tip falls in exactly one clock hour and one observation day, and a tip exactly at 9:00
@@ -41,12 +57,9 @@
   real zone's do. The storm page shows a dash for an irregular day.
 - A station's rows in an export start on the day that it was added, or the day of its first tip if
   that's earlier, and stop with the day under way. A late tip changes a day that has already ended.
-- Days are worked out by the zone rules that are built into the program, so a rebuild that corrects a
-  zone's past can move saved tips to another day.
 - The storm page shows millimetres, with the station that's had the most rain in its current day first.
 - If the storm page loses touch with the server, it catches up or warns within about a minute.
-- Every coordinator manages every station. A logger's key goes on working after the coordinator who
-  made it has been removed, until it's revoked.
+- Every coordinator manages every station.
 - A station's code is 1 to 40 lower-case letters, digits or hyphens, and doesn't start with a hyphen.
   Its name has up to 200 bytes, and its bucket holds 1 to 1,000 tenths of a millimetre.
 - There can be 2,000 stations, each with 10 keys, 20,000 tips in a day and 10 million in all.
