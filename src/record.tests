@@ -1,6 +1,8 @@
 // A station's record is the days that it has totals for.
+import csv
+import time
 import server/scenarios
-import ./network { log_in, set_up_station, upload_files, with_server }
+import ./network { log_in, post_tips, set_up_station, upload_files, with_server }
 
 test "a file from a logger whose clock has reset is refused, and adds no days" with scenarios {
   with_server(() => {
@@ -10,5 +12,55 @@ test "a file from a logger whose clock has reset is refused, and adds no days" w
     expect refusal.status() == 422 and refusal.text_at("error") == "before_record"
     expect admin.get("/exports/daily.csv?from=1981-01-01&to=2025-12-31").body.lines().size == 1
     expect admin.get("/stations/changi/days/2027-03-02").int_at("total.tips") == 0
+  })
+}
+
+table Place  | zone: Str {
+  london     | "Europe/London"
+  singapore  | "Asia/Singapore"
+  far_ahead  | "Pacific/Kiritimati"
+  far_behind | "Pacific/Pago_Pago"
+}
+
+// What a clock may count from, once it's wrong.
+table Origin | timestamp: Str {
+  year_zero  | "0000-01-03T00:00:00Z"
+  ntp        | "1900-01-01T00:00:00Z"
+  unix       | "1970-01-01T00:00:00Z"
+  gps        | "1980-01-06T00:00:00Z"
+  y2k        | "2000-01-01T00:00:00Z"
+  present    | "2027-03-01T09:00:00Z"
+}
+
+type Hours = Int where -48 <= it <= 48
+data Batch { is_file: Bool, tips: Few<(Origin, Hours)> }
+type Few<T> = List<T> where it.size <= 4
+data DatedRow is csv.Csv { date: Text }
+
+test "whatever a logger sends, its station's sheet has the same days" (
+  place: Place,
+  batches: Few<Batch>,
+) with scenarios {
+  set_time_limit(120s)
+  with_server(() => {
+    admin = log_in("admin")
+    logger = set_up_station(admin, "gauge", place.zone)
+    whole_sheet = "/exports/daily.csv?from=0000-01-01&to=9999-12-31"
+    dates = csv.decode<DatedRow>(admin.get(whole_sheet).body, ',')
+    expect not dates.is_empty()
+    for batch in batches {
+      timestamps = batch.tips.map(((origin, hours)) => {
+        time.format((time.parse(origin.timestamp) else panic("not a timestamp")) + 1h * hours)
+      })
+
+      _ = if batch.is_file {
+        upload_files(logger, [timestamps.join("\n")])
+      } else {
+        post_tips(logger, timestamps)
+      }
+
+      sheet = admin.get(whole_sheet)
+      expect sheet.status() == 200 and csv.decode<DatedRow>(sheet.body, ',') == dates
+    }
   })
 }
