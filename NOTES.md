@@ -13,10 +13,6 @@
   already has, so for now neither can. A new gauge is a new station.
 - **Should a false tip be removable,** such as one from cleaning a gauge? The spec has no
   corrections, so a saved tip stays.
-- **Should a very old tip be refused?** Any age is accepted, so that old files can be loaded. But one
-  tip from a logger whose clock has reset to 1970 starts its station's record then, for good. Exports
-  show every day since as dry, and the whole network's is refused for any dates that include an
-  irregular day of that station's. A coordinator could instead give each station a first date.
 - **Should a removed coordinator's keys end?** They go on working, so that loggers in the field do. So
   someone who kept a key can still add tips, which can't be removed, until it's revoked. A station's
   list of keys says who made each.
@@ -38,12 +34,18 @@
 5. A tip is never counted twice, however often and by whichever route it's sent.
 6. A tip that was acknowledged is never lost.
 7. Only a station's own logger adds its tips, and only coordinators see the totals.
+8. No logger can change where a record starts.
 
 ## Other rules
 - A timestamp without an offset is refused, since it could be either of two hours when the clocks go
   back.
 - Two timestamps are the same if they name the same instant, to the microsecond.
-- A tip may be any age, but at most 15 minutes ahead of the server's clock.
+- A station's record runs from its first date to its day under way. The first date is from 1900-01-01
+  to the day under way, and is the day under way unless a coordinator gives one.
+- A station that was saved before there were first dates gets the day on which it was added, or the
+  day of its first tip if that's earlier, even before 1900.
+- A tip in a day before the first date gets 422 `before_record`, even if it's already saved or its
+  day is irregular. A tip may be at most 15 minutes ahead of the server's clock.
 - One bad tip or row refuses its whole request or file, and the error names it. It's always safe to
   send either again.
 - A file is refused if a tip seems to be hidden in another column: if its header has a date and time
@@ -55,8 +57,8 @@
   Islands, that hour runs on through the change.
 - A day is also irregular if the clocks skip or repeat its 9 a.m., or change twice in it, which no
   real zone's do. The storm page shows a dash for an irregular day.
-- A station's rows in an export start on the day that it was added, or the day of its first tip if
-  that's earlier, and stop with the day under way. A late tip changes a day that has already ended.
+- An export has the days asked for that are in each station's record, wherever its first tip is. A
+  late tip changes a day that has already ended.
 - The storm page shows millimetres, with the station that's had the most rain in its current day first.
 - If the storm page loses touch with the server, it catches up or warns within about a minute.
 - Every coordinator manages every station.

@@ -1,4 +1,5 @@
 // Observation days and their hours. Nothing else in the program knows when one begins.
+import error
 import time { Date, TimeOfDay }
 import zone as zones { LocalTime, Zone }
 
@@ -194,4 +195,10 @@ pub fn has_regular_year(zone: Zone, now: Moment) -> Bool {
   today = date_at(zone, now) else return false
   last = today.plus_days(366) else return false
   today.through(last).all(date => ending_on(zone, date) is not none)
+}
+
+// A date for an error's message, which can hold numbers but no text or Date.
+pub fn spelled(date: Date) -> error.Sentence {
+  Date { year, month, day } = date
+  "{year}-{month / 10}{month % 10}-{day / 10}{day % 10}"
 }

@@ -53,7 +53,7 @@ test "a tip counts once, however it's written and whichever key sends it" with s
 test "one bad tip refuses the whole request" with scenarios {
   with_server(() => {
     admin = log_in("admin")
-    logger = set_up_station(admin, "apia", "Pacific/Apia")
+    logger = set_up_station(admin, "apia", "Pacific/Apia", first_date: "2011-01-01")
     good = "2027-02-01T12:00:00+13:00"
     expect post_tips(logger, [good, "2027-02-01T12:30:00"]).text_at("field") == "tips[1]"
     expect post_tips(logger, [good, "2027-03-01T09:16:00Z"]).text_at("error") == "future_tip"
@@ -62,9 +62,9 @@ test "one bad tip refuses the whole request" with scenarios {
     expect tenths_on(admin, "apia", "2027-02-02") == 0
     expect admin.get("/stations/apia/days/2011-12-30").text_at("error") == "irregular_day"
 
-    // In UTC, this one's day would begin before the year 0.
+    // In UTC, this one's day would begin before the year 0. It's also before any record.
     utc_logger = set_up_station(admin, "kew")
-    expect post_tips(utc_logger, [good, "0000-01-01T00:00:00Z"]).text_at("error") == "irregular_day"
+    expect post_tips(utc_logger, [good, "0000-01-01T00:00:00Z"]).text_at("error") == "before_record"
 
     // A logger's clock may be a little fast.
     expect post_tips(logger, [good, "2027-03-01T09:14:00Z"]).int_at("added") == 2

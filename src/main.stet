@@ -12,9 +12,11 @@ import server/auth
 import server/config
 import server/http
 import server/members
+import server/rules
 import server/saved_state
 import server/saved_state_disk
 import ./accounts
+import ./first_dates
 import ./keys
 import ./live
 import ./loggers
@@ -55,6 +57,10 @@ fn main() {
   http_config.validate(host)
   with saved_state.Store = saved_state_disk.open(database, options) {
     members.add_admin_from_env("ADMIN_NAME", "ADMIN_PASSWORD", database)
+    if first_dates.are_missing(database.state()) {
+      database.change(rules.no_caller(), (state, _) => first_dates.fill_in(edit state))
+    }
+
     cores.each(config.core_count(port), _ => {
       http.serve(
         host,

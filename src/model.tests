@@ -89,10 +89,6 @@ test "the server agrees with a plain set of tips" (actions: Actions) with scenar
   with_server(() => {
     admin = log_in("admin")
     loggers = Gauge.all.map(gauge => set_up_station(admin, gauge.code, gauge.zone, gauge.bucket))
-
-    // An earlier tip starts each station's record, so the sheets have all three days.
-    for logger in loggers { _ = post_tips(logger, ["2026-01-01T00:00:00Z"]) }
-
     var saved = Set<(Gauge, Moment)>()
     for action in actions {
       match action {

@@ -14,13 +14,19 @@ pub fn log_in(name: Str) -> TestClient {
   as_user(name).with_login(anonymous().post("/login", login))
 }
 
+// Early enough for the tips that most tests send.
+const usual_first_date = "2026-01-01"
+
 pub fn add_station(
   coordinator: TestClient,
   code: Str,
   zone: Str = "UTC",
   bucket: Int = 2,
+  first_date: Str? = usual_first_date,
 ) -> Reply {
-  station = json.object().put("code", code).put("name", "Gauge at {code}").put("time_zone", zone)
+  var station =
+    json.object().put("code", code).put("name", "Gauge at {code}").put("time_zone", zone)
+  if first_date is some(date) { station = station.put("first_date", date) }
   coordinator.post("/stations", station.put("bucket_tenths_mm", bucket).finish())
 }
 
@@ -36,8 +42,9 @@ pub fn set_up_station(
   code: Str,
   zone: Str = "UTC",
   bucket: Int = 2,
+  first_date: Str? = usual_first_date,
 ) -> TestClient {
-  expect add_station(coordinator, code, zone, bucket).status() == 201
+  expect add_station(coordinator, code, zone, bucket, first_date).status() == 201
   logger_for(coordinator, code)
 }
 

@@ -10,6 +10,8 @@ test "a file from a logger whose clock has reset is refused, and adds no days" w
     logger = set_up_station(admin, "changi", "Asia/Singapore")
     refusal = upload_files(logger, ["1970-01-01T00:00:05Z\n2027-03-01T10:00:00+08:00\n"])
     expect refusal.status() == 422 and refusal.text_at("error") == "before_record"
+    expect refusal.text_at("message")
+      == "the tip at 1970-01-01T00:00:05.000Z is before the station's first date, 2026-01-01"
     expect admin.get("/exports/daily.csv?from=1981-01-01&to=2025-12-31").body.lines().size == 1
     expect admin.get("/stations/changi/days/2027-03-02").int_at("total.tips") == 0
   })
@@ -44,7 +46,7 @@ test "whatever a logger sends, its station's sheet has the same days" (
   set_time_limit(120s)
   with_server(() => {
     admin = log_in("admin")
-    logger = set_up_station(admin, "gauge", place.zone)
+    logger = set_up_station(admin, "gauge", place.zone, first_date: none)
     whole_sheet = "/exports/daily.csv?from=0000-01-01&to=9999-12-31"
     dates = csv.decode<DatedRow>(admin.get(whole_sheet).body, ',')
     expect not dates.is_empty()

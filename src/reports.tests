@@ -1,5 +1,5 @@
 import server/scenarios { anonymous }
-import ./network { log_in, post_tips, set_up_station, with_server }
+import ./network { add_station, log_in, post_tips, set_up_station, with_server }
 import ./station { Station }
 
 const header = "station,date,start,end,hours,tips,tenths_mm,ended"
@@ -39,11 +39,12 @@ test "the hourly sheet has a row for each time that the clocks show an hour" wit
 test "the network's sheet runs from each station's first day to the one under way" with scenarios {
   with_server(() => {
     admin = log_in("admin")
-    _ = post_tips(set_up_station(admin, "kew"), ["2027-02-28T12:00:00Z"])
-    _ = set_up_station(admin, "boston", "America/New_York")
+    _ = post_tips(set_up_station(admin, "kew", first_date: "2027-02-28"), ["2027-02-28T12:00:00Z"])
+    _ = set_up_station(admin, "boston", "America/New_York", first_date: none)
     expect admin.get("/exports/daily.csv?station=&from=0000-01-01&to=9999-12-31").body.lines() == [
       header,
       "boston,2027-03-01,2027-02-28T09:00:00-05:00,2027-03-01T09:00:00-05:00,24,0,0,false",
+      "kew,2027-02-28,2027-02-27T09:00:00+00:00,2027-02-28T09:00:00+00:00,24,0,0,true",
       "kew,2027-03-01,2027-02-28T09:00:00+00:00,2027-03-01T09:00:00+00:00,24,1,2,true",
       "kew,2027-03-02,2027-03-01T09:00:00+00:00,2027-03-02T09:00:00+00:00,24,0,0,false",
     ]
@@ -53,7 +54,7 @@ test "the network's sheet runs from each station's first day to the one under wa
 test "an export that can't be made is refused, and never cut short" with scenarios {
   with_server(() => {
     admin = log_in("admin")
-    _ = post_tips(set_up_station(admin, "apia", "Pacific/Apia"), ["1990-01-01T00:00:00Z"])
+    _ = add_station(admin, "apia", "Pacific/Apia", first_date: "1990-01-01")
     hourly = "/exports/hourly.csv"
     expect anonymous().get("{hourly}?from=2026-01-01&to=2026-01-01").status() == 401
     expect admin.get("{hourly}?from=2026-01-02&to=2026-01-01").text_at("field") == "to"
@@ -68,12 +69,12 @@ test "an export that can't be made is refused, and never cut short" with scenari
 test "a sheet's limit is on the days that it has, added up over the stations" with scenarios {
   with_server(() => {
     admin = log_in("admin")
-    _ = post_tips(set_up_station(admin, "kew"), ["1000-01-01T00:00:00Z"])
-    _ = post_tips(set_up_station(admin, "wick"), ["2000-01-01T00:00:00Z"])
+    for i in 0..10 { _ = add_station(admin, "kew-{i}", first_date: "1900-01-01") }
+    _ = add_station(admin, "wick", first_date: "1968-06-12")
 
-    // These are one day over: 5,001 + 5,000, and 249,999 + 2. test/largest.py has a full sheet.
-    hourly = admin.get("/exports/hourly.csv?from=1999-12-31&to=2013-09-08")
-    daily = admin.get("/exports/daily.csv?from=1315-07-14&to=2000-01-02")
+    // These are one day over: 10 × 1,000 + 1, and 10 × 25,000 + 1. test/largest.py has full sheets.
+    hourly = admin.get("/exports/hourly.csv?from=1965-09-17&to=1968-06-12")
+    daily = admin.get("/exports/daily.csv?from=1900-01-01&to=1968-06-12")
     expect hourly.text_at("error") == "too_many_rows" and daily.text_at("error") == "too_many_rows"
   })
 }
@@ -100,7 +101,8 @@ test "both sheets agree with a plain count by the wall clock" (
 ) {
   eve = time.parse(place.eve) else panic("not a timestamp")
   now = eve + 240h
-  gauge = Station { name: "Gauge", zone_name: place.zone_name, bucket, added_at: eve - 240h }
+  first_date = time.date(eve - 240h)
+  gauge = Station { name: "Gauge", zone_name: place.zone_name, bucket, added_at: now, first_date }
   var state = State {}, sent = Set<Moment>()
   state.stations.put("gauge", gauge)
   for batch in batches {

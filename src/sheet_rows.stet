@@ -86,11 +86,8 @@ fn span_of(state: State, code: Str, from: Date, to: Date, now: Moment) -> Span {
   }
 
   found = state.station(code)
-  zone = found.zone()
-  began = min(found.added_at, tips.first(state, code) else found.added_at)
-  first_date = days.date_at(zone, began) else panic("the clock is before the year 10000")
-  today = days.date_at(zone, now) else panic("the clock is before the year 10000")
-  Span { code, station: found, first: max(from, first_date), last: min(to, today) }
+  first = max(from, found.record_start())
+  Span { code, station: found, first, last: min(to, found.today(now)) }
 }
 
 fn rows_of(state: State, kind: Sheet, span: Span) -> List<Row> {
@@ -199,26 +196,14 @@ spec fn is_right_part(state: State, kind: Sheet, part: Part) -> Bool {
   are_right_rows(state, kind, code, part.rows, time.epoch_day(first), time.epoch_day(last))
 }
 
-// Whether `moment` is when the station was added or first tipped, whichever is earlier.
-spec fn began_at(state: State, span: Span, moment: Moment) -> Bool {
-  moment <= span.station.added_at
-    and (moment == span.station.added_at or tips.has_tip(state, span.code, moment))
-    and every tip: Moment {
-      if tips.has_tip(state, span.code, tip) { moment <= tip }
-    }
-}
-
 // Whether the span has the days that were asked for, as far as the station's record goes.
 spec fn is_right_span(state: State, span: Span, from: Date, to: Date, now: Moment) -> Bool {
   state.station_row(span.code) == span.station
     and state.zone_of(span.code) is some(zone)
     and days.date_at(zone, now) is some(today)
     and span.last == min(to, today)
-    and any began: Moment {
-      began_at(state, span, began)
-        and days.date_at(zone, began) is some(first_date)
-        and span.first == max(from, first_date)
-    }
+    and span.station.first_date is some(first_date)
+    and span.first == max(from, first_date)
 }
 
 // The hourly rows that have a date add up to the daily row that has it.

@@ -53,6 +53,15 @@ pub spec fn State.has_day_for(self, code: Str, moment: Moment) -> Bool {
     and days.containing(zone, moment) is not none
 }
 
+// Whether `moment` is in such a day, and that day isn't before the station's first date.
+pub spec fn State.is_from_first_date(self, code: Str, moment: Moment) -> Bool {
+  @has_day_for(code, moment)
+    and @zone_of(code) is some(zone)
+    and days.containing(zone, moment) is some(day)
+    and @station_row(code)?.first_date is some(first_date)
+    and first_date <= day.date
+}
+
 // A tip without a day would be acknowledged, and then be in no total.
 spec fn State.every_tip_has_a_day(self) -> Bool {
   every code: Text, moment: Moment {

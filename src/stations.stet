@@ -1,11 +1,13 @@
 // The routes by which coordinators manage stations.
 import error
 import json { Json }
+import time { Date }
 import tzdata
 import server/api_keys
 import server/http { Created, Reply, Request, Response, SignedIn }
 import server/verbs { Verbs }
 import ./days
+import ./first_dates
 import ./state { database }
 import ./station { Bucket, Code, Name, Station }
 
@@ -17,20 +19,30 @@ pub fn add_routes(edit router: http.Router<Text>) {
   router.write("DELETE /stations/:code", remove)
 }
 
-data StationJson is Json { code: Code, name: Name, time_zone: Text, bucket_tenths_mm: Bucket }
+data StationJson is Json {
+  code: Code,
+  name: Name,
+  time_zone: Text,
+  bucket_tenths_mm: Bucket,
+  first_date: Date?,  // A request may leave it out, and a reply never does.
+}
+
+fn json_for(code: Code, station: Station) -> StationJson {
+  StationJson {
+    code,
+    name: station.name,
+    time_zone: station.zone_name,
+    bucket_tenths_mm: station.bucket,
+    first_date: station.record_start(),
+  }
+}
 
 data StationList is Json { stations: List<StationJson> }
 
 fn list(_: SignedIn<Text>, request: Request) -> StationList {
   database.read(request, state => {
-    stations = state.stations.all().map(row => {
-      Station { name, zone_name, bucket, .. } = row.value()
-
-      // allow(slow-guard): a code has at most 40 bytes
-      StationJson { code: row.key(), name, time_zone: zone_name, bucket_tenths_mm: bucket }
-    })
-
-    StationList { stations }
+    // allow(slow-guard): a code has at most 40 bytes
+    StationList { stations: state.stations.all().map(row => json_for(row.key(), row.value())) }
   })
 }
 
@@ -48,19 +60,21 @@ fn bad_zone(take reason: error.Sentence) -> error.Error {
 fn add(caller: SignedIn<Text>, request: Request, new: StationJson) -> Response {
   check_zone(new.time_zone, Clock.now())
   database.write(request, caller, (state, tx) => {
+    undated = Station {
+      name: new.name,
+      zone_name: new.time_zone,
+      bucket: new.bucket_tenths_mm,
+      added_at: tx.now,
+    }
+
+    added = first_dates.starting_on(undated, new.first_date else undated.today(tx.now), tx.now)
     if state.stations.has(new.code) { fail error.conflict("that code is in use", code: "taken") }
     if state.stations.size() >= max_stations {
       fail error.conflict("there are already {max_stations} stations", code: "too_many_stations")
     }
 
-    state.stations.insert(new.code, Station {
-      name: new.name,
-      zone_name: new.time_zone,
-      bucket: new.bucket_tenths_mm,
-      added_at: tx.now,
-    })
-
-    Created(new).respond()
+    state.stations.insert(new.code, added)
+    Created(json_for(new.code, added)).respond()
   })
 }
 

@@ -12,7 +12,7 @@ test "a coordinator adds a station, and its code stays taken after a crash" with
     start([])
     expect add_station(admin, "kew").text_at("error") == "taken"
     expect admin.get("/stations").json_at("stations")
-      == `[{"code":"kew","name":"Gauge at kew","time_zone":"Europe/London","bucket_tenths_mm":2}]`
+      == `[{"code":"kew","name":"Gauge at kew","time_zone":"Europe/London","bucket_tenths_mm":2,"first_date":"2026-01-01"}]`
   })
 }
 
@@ -30,6 +30,30 @@ test "a station needs a plain code, a zone with regular days and a bucket that h
 
     for bucket in [-1, 0, 1_001] {
       expect add_station(admin, "kew", bucket: bucket).text_at("field") == "bucket_tenths_mm"
+    }
+  })
+}
+
+test "a first date is from 1900 to the station's own day under way, which is the default"
+    with scenarios {
+  with_server(() => {
+    admin = log_in("admin")
+    for date in ["1899-12-31", "2027-03-02", "2026-02-30", ""] {
+      refusal = add_station(admin, "boston", "America/New_York", first_date: date)
+      expect refusal.status() == 400 and refusal.text_at("field") == "first_date"
+    }
+
+    added = [
+      add_station(admin, "a", "America/New_York", first_date: "1900-01-01"),
+      add_station(admin, "b", "America/New_York", first_date: "2027-03-01"),
+      add_station(admin, "c", "America/New_York", first_date: none),
+      add_station(admin, "d", "Europe/London", first_date: none),
+    ]
+
+    listed = admin.get("/stations")
+    for i, date in ["1900-01-01", "2027-03-01", "2027-03-01", "2027-03-02"] {
+      expect added[i].text_at("first_date") == date
+      expect listed.json_at("stations.{i}") == added[i].body
     }
   })
 }

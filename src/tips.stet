@@ -21,7 +21,7 @@ pub spec fn has_tip(state: State, code: Str, moment: Moment) -> Bool {
 }
 
 spec fn is_good(state: State, code: Str, moment: Moment, now: Moment) -> Bool {
-  moment <= now + 15m and state.has_day_for(code, moment)
+  moment <= now + 15m and state.is_from_first_date(code, moment)
 }
 
 spec fn is_in_overfull_day(state: State, code: Str, moment: Moment) -> Bool {
@@ -64,7 +64,8 @@ pub fn record(
       or any moment in moments { is_in_overfull_day(state, code, moment) }
   }
 
-  touched = days_of(state.station(code).zone(), moments, now)
+  found = state.station(code)
+  touched = days_of(found.zone(), found.record_start(), moments, now)
   added = add_new(edit state, code, moments)
   for day in touched {
     if count_on(state, code, day) > max_per_day {
@@ -82,10 +83,11 @@ pub fn record(
   added
 }
 
-// Returns the days that these tips are in, and fails if one is in the future or has no day.
-fn days_of(zone: Zone, moments: [Moment], now: Moment) -> Set<Day> {
+// Returns the days that these tips are in. Fails if one is in the future, is before the record or
+// has no day.
+fn days_of(zone: Zone, first_date: Date, moments: [Moment], now: Moment) -> Set<Day> {
   claim succeeds == every moment in moments {
-    moment <= now + 15m and days.containing(zone, moment) is not none
+    moment <= now + 15m and days.containing(zone, moment) is some(day) and first_date <= day.date
   }
 
   claim if succeeds {
@@ -102,6 +104,14 @@ fn days_of(zone: Zone, moments: [Moment], now: Moment) -> Set<Day> {
   for moment in moments {
     if moment > now + max_clock_lead {
       fail error.new(422, "the tip at {moment} is in the future", code: "future_tip")
+    }
+
+    if days.date_at(zone, moment) is some(date) and date < first_date {
+      fail error.new(
+        422,
+        "the tip at {moment} is before the station's first date, {days.spelled(first_date)}",
+        code: "before_record",
+      )
     }
 
     day = days.containing(zone, moment) else fail error.new(

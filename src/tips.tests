@@ -1,10 +1,18 @@
 import ./station { Station }
 
+const kew = Station {
+  name: "Kew",
+  zone_name: "UTC",
+  bucket: 1,
+  added_at: Moment.epoch(),
+  first_date: time.date(Moment.epoch()),
+}
+
 test "a day holds 20,000 tips, and takes them again when it's full" {
   var state = State {}
   nine_am = Moment.epoch() + 9h
   now = nine_am + 48h
-  state.stations.put("kew", Station { name: "Kew", zone_name: "UTC", bucket: 1, added_at: now })
+  state.stations.put("kew", kew)
   full_day = List.filled_by(20_000, i => nine_am + 1s * i)
   expect record(edit state, "kew", full_day, now) == 20_000
   expect record(edit state, "kew", [nine_am, nine_am - 1us, nine_am + 24h], now) == 2
@@ -15,10 +23,7 @@ test "a day holds 20,000 tips, and takes them again when it's full" {
 test "a full station takes its own tips again but no new one, and leaves room at the others" {
   var state = State {}
   now = Moment.epoch() + 240h
-  for code in ["kew", "kew-2"] {
-    state.stations.put(code, Station { name: "Kew", zone_name: "UTC", bucket: 1, added_at: now })
-  }
-
+  for code in ["kew", "kew-2"] { state.stations.put(code, kew) }
   daily = List.filled_by(4, i => now - 24h * i)
   expect record(edit state, "kew-2", daily[..3], now, max_in_all: 3) == 3
   expect record(edit state, "kew", daily[..2], now, max_in_all: 3) == 2

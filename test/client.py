@@ -41,13 +41,13 @@ def log_in():
     return {"cookie": response.getheader("set-cookie").split(";")[0]}
 
 
-def add_station(admin, code, zone="UTC", status=201):
+def add_station(admin, code, zone="UTC", first_date="2020-01-01", status=201):
     station = {"code": code, "name": "n" * 200, "time_zone": zone, "bucket_tenths_mm": 1_000}
-    call("POST", "/stations", admin, station, status)
+    call("POST", "/stations", admin, {**station, "first_date": first_date}, status)
 
 
-def add_logger(admin, code, zone):
-    add_station(admin, code, zone)
+def add_logger(admin, code, zone, first_date="2020-01-01"):
+    add_station(admin, code, zone, first_date)
     made = call("POST", f"/stations/{code}/keys", admin, {"label": "logger"}, 201)
     return {"authorization": "Bearer " + json.loads(made.text)["key"]}
 

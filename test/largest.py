@@ -35,7 +35,7 @@ def check_fullest_day(admin):
 
 
 def check_longest_sheets(admin):
-    logger = add_logger(admin, "boston", "America/New_York")
+    logger = add_logger(admin, "boston", "America/New_York", "1970-01-02")
     first_tip = datetime(1970, 1, 1, 20, tzinfo=timezone.utc)
     assert upload(logger, [first_tip + timedelta(days=i) for i in range(MAX_TIPS)]) == MAX_TIPS
 
@@ -49,9 +49,11 @@ def check_longest_sheets(admin):
     assert len(days) == 10_000 and set(by_date.values()) == {1_000}
     assert Counter(day["hours"] for day in days) == {"23": 28, "24": 9_945, "25": 27}
 
-    assert upload(add_logger(admin, "x" * 40, "UTC"), [first_tip.replace(year=1000)]) == 1
-    last = date(1100, 1, 1) + timedelta(days=249_999)
-    assert len(export(admin, "daily", "x" * 40, "1100-01-01", last)) == 250_000
+    # No one record is long enough for this. It ends before the other stations' begin.
+    for digit in "0123456789":
+        add_station(admin, digit * 40, first_date="1900-01-01")
+    last = date(1900, 1, 1) + timedelta(days=24_999)
+    assert len(export(admin, "daily", "", "1900-01-01", last)) == 250_000
 
 
 def check_largest_network(admin):

@@ -50,7 +50,8 @@ function pageTest(title, scene) {
     const login = await post("/login", {}, { name: "admin", password: "admin password" });
     const session = { cookie: login.headers.get("set-cookie").split(";")[0] };
     const code = `gauge-${++stationCount}`;
-    await post("/stations", session, { code, name: code, time_zone: "UTC", bucket_tenths_mm: 2 });
+    const station = { code, name: code, time_zone: "UTC", bucket_tenths_mm: 2 };
+    await post("/stations", session, { ...station, first_date: "2026-01-01" });
     const { key } = await (await post(`/stations/${code}/keys`, session, { label: "a" })).json();
 
     // The page shows each station's last tip, which doesn't depend on when this runs.

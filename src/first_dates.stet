@@ -1,0 +1,38 @@
+// Sets the date on which a station's record starts.
+import error
+import time { Date }
+import ./days
+import ./state { State }
+import ./station { Station }
+import ./tips
+
+const earliest = Date { year: 1900, month: 1, day: 1 }
+
+// Returns the station with its record starting on `date`. Fails with 400 if that's too early, or
+// after its day under way.
+pub fn starting_on(station: Station, date: Date, now: Moment) -> Station {
+  today = station.today(now)
+  if not earliest <= date <= today {
+    refusal = error.bad_request("must be from {days.spelled(earliest)} to {days.spelled(today)}")
+    fail error.with_field(refusal, "first_date")
+  }
+
+  Station { ..station, first_date: date }
+}
+
+// Whether any station was saved before there were first dates, and hasn't been given one.
+pub fn are_missing(state: State) -> Bool {
+  state.stations.all().values().any(station => station.first_date is none)
+}
+
+// Starts each such station's record where its exports used to start: on the day that it was added,
+// or the day of its first tip if that's earlier.
+pub fn fill_in(edit state: State) {
+  for code in state.stations.all().keys() {
+    found = state.station(code)
+    if found.first_date is not none { continue }
+    began = min(found.added_at, tips.first(state, code) else found.added_at)
+    date = days.date_at(found.zone(), began) else panic("the clock is before the year 10000")
+    state.stations.put(code, Station { ..found, first_date: date })
+  }
+}
