@@ -35,6 +35,8 @@
 6. A tip that was acknowledged is never lost.
 7. Only a station's own logger adds its tips, and only coordinators see the totals.
 8. No logger can change where a record starts.
+9. Moving a first date loses no tip, and changes no total of a day that's in the record both before
+   and after.
 
 ## Other rules
 - A timestamp without an offset is refused, since it could be either of two hours when the clocks go
@@ -42,6 +44,9 @@
 - Two timestamps are the same if they name the same instant, to the microsecond.
 - A station's record runs from its first date to its day under way. The first date is from 1900-01-01
   to the day under way, and is the day under way unless a coordinator gives one.
+- A coordinator can move a first date either way, within those bounds. Tips that are left outside the
+  record stay saved, so their station can't be removed. They show nowhere, not even as its last tip,
+  until the date is moved back.
 - A station that was saved before there were first dates gets the day on which it was added, or the
   day of its first tip if that's earlier, even before 1900.
 - A tip in a day before the first date gets 422 `before_record`, even if it's already saved or its

@@ -20,6 +20,13 @@ pub fn starting_on(station: Station, date: Date, now: Moment) -> Station {
   Station { ..station, first_date: date }
 }
 
+// Returns the station as it now is. Its tips stay, even those that are left outside its record.
+pub fn move(edit state: State, code: Str, date: Date, now: Moment) -> Station {
+  moved = starting_on(state.station(code), date, now)
+  state.stations.put(code, moved)
+  moved
+}
+
 // Whether any station was saved before there were first dates, and hasn't been given one.
 pub fn are_missing(state: State) -> Bool {
   state.stations.all().values().any(station => station.first_date is none)

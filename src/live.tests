@@ -1,5 +1,5 @@
 import server/scenarios { OpenStream, anonymous, move_clock }
-import ./network { add_station, log_in, post_tips, set_up_station, with_server }
+import ./network { add_station, log_in, move_first_date, post_tips, set_up_station, with_server }
 
 // The text of each of the page's table rows, with a space between its cells.
 fn rows_in(html: Str) -> List<Text> {
@@ -81,6 +81,22 @@ test "an open page hears of each new tip, station and hour, and not of a duplica
     move_clock(1h)
     expect is_told(events)
     expect rows_in(admin.get("/live/table").body)[0].contains("2027-03-02 0.0 0.2 0.2 0.0")
+  })
+}
+
+test "an open page hears of a move, and a tip that's left outside the record isn't the last tip"
+    with scenarios {
+  with_server(() => {
+    admin = log_in("admin")
+    _ = post_tips(set_up_station(admin, "kew"), ["2027-02-01T12:00:00Z"])
+    events = admin.stream("/live/events")
+    expect is_told(events) and not is_told(events)
+    for (date, last_tip) in [("2027-02-03", "–"), ("2027-02-02", "2027-02-01 12:00 UTC")] {
+      _ = move_first_date(admin, "kew", date)
+      expect is_told(events)
+      expect rows_in(admin.get("/live/table").body)
+        == ["Gauge at kew kew 2027-03-02 0.0 0.0 0.0 0.0 {last_tip}"]
+    }
   })
 }
 

@@ -1,9 +1,10 @@
-// Runs generated posts, uploads and power cuts on the server and on a plain set of tips, and
-// compares each receipt and both sheets. The model uses none of the program's code.
+// Runs generated posts, uploads, moves of a first date and power cuts on the server and on a plain
+// set of tips, and compares each receipt and both sheets. The model uses none of the program's
+// code.
 import csv
 import time
 import server/scenarios { Reply, TestClient, power_loss, start }
-import ./network { log_in, post_tips, set_up_station, upload_files, with_server }
+import ./network { log_in, move_first_date, post_tips, set_up_station, upload_files, with_server }
 
 // One code starts with the other, so their tips are next to each other in the table. `edges` are
 // the four 9 a.m.s around the days from 2026-10-24 to 2026-10-26, in hours after `midnight`.
@@ -26,11 +27,17 @@ table Flaw  | timestamp: Str         | status: Int {
 
 type Route = live | file | file_with_header
 data Batch { gauge: Gauge, route: Route, tips: DrawnTips }
-type Action = send(Batch) | send_flawed(Batch, Flaw) | cut_power
+type FirstDay = Int where 0 <= it <= 3  // in days after 2026-10-24
+type Action = send(Batch) | send_flawed(Batch, Flaw) | move(Gauge, FirstDay) | cut_power
 type Actions = List<Action> where it.size <= 12
 
 fn Batch.moments(self) -> List<Moment> {
   @tips.map(tip => midnight + 1h * tip.hour - if tip.is_just_before { 1us } else { 0s })
+}
+
+fn Batch.is_before(self, first_days: [Int]) -> Bool {
+  record_start = midnight + 1h * @gauge.edges[first_days[Int(@gauge)]]
+  @moments().any(moment => moment < record_start)
 }
 
 fn send(logger: TestClient, batch: Batch, last_rows: List<Text> = []) -> Reply {
@@ -69,10 +76,10 @@ fn expected_row(saved: Set<(Gauge, Moment)>, gauge: Gauge, day: Int, from: Int, 
   }
 }
 
-fn check_sheets(coordinator: TestClient, saved: Set<(Gauge, Moment)>) {
+fn check_sheets(coordinator: TestClient, saved: Set<(Gauge, Moment)>, first_days: [Int]) {
   var daily = List<Row>(), hourly = List<Row>()
   for gauge in Gauge.all {
-    for day in 0..3 {
+    for day in first_days[Int(gauge)]..3 {
       (from, to) = (gauge.edges[day], gauge.edges[day + 1])
       daily.push(expected_row(saved, gauge, day, from, to))
       for hour in from..to { hourly.push(expected_row(saved, gauge, day, hour, hour + 1)) }
@@ -88,10 +95,16 @@ test "the server agrees with a plain set of tips" (actions: Actions) with scenar
   set_time_limit(120s)
   with_server(() => {
     admin = log_in("admin")
-    loggers = Gauge.all.map(gauge => set_up_station(admin, gauge.code, gauge.zone, gauge.bucket))
-    var saved = Set<(Gauge, Moment)>()
+    loggers = Gauge.all.map(gauge => {
+      set_up_station(admin, gauge.code, gauge.zone, gauge.bucket, "2026-10-24")
+    })
+
+    var saved = Set<(Gauge, Moment)>(), first_days = [0, 0]
     for action in actions {
       match action {
+        :send(batch) if batch.is_before(first_days) => {
+          expect send(loggers[Int(batch.gauge)], batch).text_at("error") == "before_record"
+        }
         :send(batch) => {
           known = saved.size
           for moment in batch.moments() { saved.add((batch.gauge, moment)) }
@@ -102,6 +115,10 @@ test "the server agrees with a plain set of tips" (actions: Actions) with scenar
         :send_flawed(batch, flaw) => {
           expect send(loggers[Int(batch.gauge)], batch, [flaw.timestamp]).status() == flaw.status
         }
+        :move(gauge, day) => {
+          first_days[Int(gauge)] = day
+          expect move_first_date(admin, gauge.code, "2026-10-{24 + day}").status() == 200
+        }
         :cut_power => {
           power_loss()
           start([])
@@ -109,6 +126,10 @@ test "the server agrees with a plain set of tips" (actions: Actions) with scenar
       }
     }
 
-    check_sheets(admin, saved)
+    check_sheets(admin, saved, first_days)
+
+    // Moving the dates back shows every tip that was ever saved.
+    for gauge in Gauge.all { _ = move_first_date(admin, gauge.code, "2026-10-24") }
+    check_sheets(admin, saved, [0, 0])
   })
 }

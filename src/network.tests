@@ -48,6 +48,10 @@ pub fn set_up_station(
   logger_for(coordinator, code)
 }
 
+pub fn move_first_date(coordinator: TestClient, code: Str, date: Str) -> Reply {
+  coordinator.patch("/stations/{code}", json.object().put("first_date", date).finish())
+}
+
 pub fn post_tips(logger: TestClient, timestamps: [Text]) -> Reply {
   logger.post("/tips", json.object().put("tips", timestamps).finish())
 }

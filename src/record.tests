@@ -1,8 +1,11 @@
 // A station's record is the days that it has totals for.
 import csv
+import tasks
 import time
-import server/scenarios
-import ./network { log_in, post_tips, set_up_station, upload_files, with_server }
+import server/scenarios { anonymous }
+import ./network {
+  log_in, move_first_date, post_tips, set_up_station, tenths_on, upload_files, with_server,
+}
 
 test "a file from a logger whose clock has reset is refused, and adds no days" with scenarios {
   with_server(() => {
@@ -14,6 +17,68 @@ test "a file from a logger whose clock has reset is refused, and adds no days" w
       == "the tip at 1970-01-01T00:00:05.000Z is before the station's first date, 2026-01-01"
     expect admin.get("/exports/daily.csv?from=1981-01-01&to=2025-12-31").body.lines().size == 1
     expect admin.get("/stations/changi/days/2027-03-02").int_at("total.tips") == 0
+  })
+}
+
+test "a tip that a move leaves outside the record is kept, but refused if it's sent again"
+    with scenarios {
+  with_server(() => {
+    admin = log_in("admin")
+    logger = set_up_station(admin, "kew")
+    tip: List<Text> = ["2027-02-01T12:00:00Z"]
+    _ = post_tips(logger, tip)
+    moved = move_first_date(admin, "kew", "2027-03-02")
+    expect moved.status() == 200 and moved.text_at("first_date") == "2027-03-02"
+    expect admin.get("/stations").json_at("stations.0") == moved.body
+    expect post_tips(logger, tip).text_at("error") == "before_record"
+    expect admin.delete("/stations/kew").text_at("error") == "has_tips"
+
+    expect move_first_date(admin, "kew", "1900-01-01").status() == 200
+    expect tenths_on(admin, "kew", "2027-02-02") == 2
+    expect post_tips(logger, tip).int_at("duplicates") == 1
+  })
+}
+
+test "a move needs a coordinator, a station, a date within bounds and no other field"
+    with scenarios {
+  with_server(() => {
+    admin = log_in("admin")
+    logger = set_up_station(admin, "kew")
+    for date in ["1899-12-31", "2027-03-03", "2026-02-30", "2026-02-01T00:00:00Z"] {
+      refusal = move_first_date(admin, "kew", date)
+      expect refusal.status() == 400 and refusal.text_at("field") == "first_date"
+    }
+
+    for body in [`{}`, `{"first_date":null}`, `{"first_date":"2026-02-01","name":"Kew"}`] {
+      expect admin.patch("/stations/kew", body).status() == 400
+    }
+
+    for client in [logger, anonymous()] {
+      expect move_first_date(client, "kew", "2026-02-01").status() == 401
+    }
+
+    expect move_first_date(admin, "wick", "2026-02-01").status() == 404
+    expect admin.get("/stations").text_at("stations.0.first_date") == "2026-01-01"
+  })
+}
+
+test "when a tip races a move past it, it's either saved or refused, and the move stands"
+    with scenarios {
+  with_server(() => {
+    admin = log_in("admin")
+    logger = set_up_station(admin, "kew")
+    (posted, moved) = simulate(
+      only: [],
+      () => tasks.all(
+        () => post_tips(logger, ["2027-02-01T12:00:00Z"]).status(),
+        () => move_first_date(admin, "kew", "2027-02-03").status(),
+      ),
+    )
+
+    expect (posted, moved) is (200, 200) | (422, 200)
+    expect admin.get("/stations").text_at("stations.0.first_date") == "2027-02-03"
+    _ = move_first_date(admin, "kew", "2027-02-02")
+    expect tenths_on(admin, "kew", "2027-02-02") == if posted == 200 { 2 } else { 0 }
   })
 }
 

@@ -16,6 +16,7 @@ const max_stations = 2_000
 pub fn add_routes(edit router: http.Router<Text>) {
   router.read("GET /stations", list)
   router.write("POST /stations", add)
+  router.write("PATCH /stations/:code", move_first_date)
   router.write("DELETE /stations/:code", remove)
 }
 
@@ -75,6 +76,14 @@ fn add(caller: SignedIn<Text>, request: Request, new: StationJson) -> Response {
 
     state.stations.insert(new.code, added)
     Created(json_for(new.code, added)).respond()
+  })
+}
+
+data Move is Json { first_date: Date }
+
+fn move_first_date(caller: SignedIn<Text>, request: Request, code: Code, move: Move) -> Response {
+  database.write(request, caller, (state, tx) => {
+    http.json_of(200, json_for(code, first_dates.move(edit state, code, move.first_date, tx.now)))
   })
 }
 

@@ -34,7 +34,7 @@ fn reading_of(state: State, code: Str, station: Station, now: Moment) -> Reading
     station,
     today: today.map(day => tips.totals_for(state, code, station.bucket, day)),
     yesterday: yesterday.map(day => tips.totals_for(state, code, station.bucket, day)),
-    last_tip: tips.last(state, code),
+    last_tip: tips.last(state, code, zone, station.record_start()),
   }
 }
 

@@ -162,8 +162,10 @@ pub fn first(state: State, code: Str) -> Moment? {
   state.tips.all().under(code).limit(1).keys().first()?.1
 }
 
-pub fn last(state: State, code: Str) -> Moment? {
-  state.tips.all().under(code).reversed().limit(1).keys().first()?.1
+// Returns none if the station has no tips, or its first date has been moved past them all.
+pub fn last(state: State, code: Str, zone: Zone, first_date: Date) -> Moment? {
+  (_, tip) = try state.tips.all().under(code).reversed().limit(1).keys().first()
+  if (try days.date_at(zone, tip)) < first_date { none } else { tip }
 }
 
 // Fails with 422 if the station has no such day.
