@@ -1,5 +1,6 @@
 // Helpers for the tests that run the real server on a simulated network, disk and clock. The clock
 // starts on 2027-03-01, just after 09:00 UTC.
+import csv
 import json
 import multipart
 import server/scenarios { Reply, TestClient, anonymous, as_user }
@@ -58,6 +59,15 @@ pub fn post_tips(logger: TestClient, timestamps: [Text]) -> Reply {
 
 pub fn tenths_on(coordinator: TestClient, code: Str, date: Str) -> Int {
   coordinator.get("/stations/{code}/days/{date}").int_at("total.tenths_mm")
+}
+
+data DailyRow is csv.Csv { station: Text, date: Text, tips: Int }
+
+// Returns the station, the date and the number of tips on each row of a daily sheet.
+pub fn daily_tips(coordinator: TestClient, query: Str) -> List<(Text, Text, Int)> {
+  sheet = coordinator.get("/exports/daily.csv?{query}")
+  expect sheet.status() == 200
+  csv.decode<DailyRow>(sheet.body, ',').map(row => (row.station, row.date, row.tips))
 }
 
 pub fn upload_files(logger: TestClient, files: [Str]) -> Reply {

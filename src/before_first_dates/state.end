@@ -1,0 +1,2 @@
+
+4023931752 8884 21 2 6431
