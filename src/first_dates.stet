@@ -5,12 +5,20 @@ import ./days
 import ./state { State }
 import ./station { Station }
 import ./tips
+import ./totals { DayTotals }
 
 const earliest = Date { year: 1900, month: 1, day: 1 }
+
+spec fn is_allowed(station: Station, date: Date, now: Moment) -> Bool {
+  date.year >= 1900 and station.today(now) returns _ and date <= station.today(now)
+}
 
 // Returns the station with its record starting on `date`. Fails with 400 if that's too early, or
 // after its day under way.
 pub fn starting_on(station: Station, date: Date, now: Moment) -> Station {
+  claim succeeds == is_allowed(station, date, now)
+  claim if succeeds { result == Station { ..station, first_date: date } }
+
   today = station.today(now)
   if not earliest <= date <= today {
     refusal = error.bad_request("must be from {days.spelled(earliest)} to {days.spelled(today)}")
@@ -22,6 +30,19 @@ pub fn starting_on(station: Station, date: Date, now: Moment) -> Station {
 
 // Returns the station as it now is. Its tips stay, even those that are left outside its record.
 pub fn move(edit state: State, code: Str, date: Date, now: Moment) -> Station {
+  claim succeeds == ((old state).station_row(code) is some(was) and is_allowed(was, date, now))
+  claim if succeeds {
+    state.station_row(code) == result and result.first_date == date
+  }
+
+  claim state.stations.differs_only_at((old state).stations, code)
+
+  // No tip is lost, and the right totals for each day and hour are what they were.
+  claim identical(state.tips, (old state).tips)
+  claim every owner: Text, rain: DayTotals {
+    tips.is_saved_day(state, owner, rain) == tips.is_saved_day(old state, owner, rain)
+  }
+
   moved = starting_on(state.station(code), date, now)
   state.stations.put(code, moved)
   moved

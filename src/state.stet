@@ -69,6 +69,14 @@ spec fn State.every_tip_has_a_day(self) -> Bool {
   }
 }
 
+spec fn State.has_no_early_tip_since(self, before: State) -> Bool {
+  every code: Text, moment: Moment {
+    if @tips.row((code, moment)) is not none and before.tips.row((code, moment)) is none {
+      @is_from_first_date(code, moment)
+    }
+  }
+}
+
 pub proof fn new_state_is_valid() { claim State {}.every_tip_has_a_day() }
 
 pub State is saved_state.Stored {
@@ -107,9 +115,14 @@ pub State is saved_state.Stored {
     own_tips = tips.all_changes(before.tips, ((code, _), _, _) => is_made_by_logger_of(tx, code))
     tx.guard_rule("only a station's own logger adds its tips", own_tips)
 
-    // This one is proved and never run, since it would load a zone for each tip of an upload.
+    dates_are_safe = not tx.caller_id.starts_with("key:")
+      or stations.all_changes(before.stations, (_, was, now) => was?.first_date == now?.first_date)
+    tx.guard_rule("no logger moves a first date", dates_are_safe)
+
+    // These are proved and never run, since they would load a zone for each tip of an upload.
     if not tx.skips_proof {
       proved require if before.every_tip_has_a_day() { after.every_tip_has_a_day() }
+      proved require after.has_no_early_tip_since(before)
     }
   }
 }

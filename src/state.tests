@@ -5,11 +5,11 @@ const kew = Station { name: "Kew", zone_name: "Europe/London", bucket: 2, added_
 
 // Returns the rule that refuses this edit of a State that has "kew" and one tip, or "" if none
 // does.
-fn broken_rule(make_edit: fn(edit State)) -> Text {
+fn broken_rule(caller: Str = "ann", make_edit: fn(edit State)) -> Text {
   var before = State {}
   before.stations.put("kew", kew)
   before.tips.put(("kew", Moment.epoch()), Tip {})
-  var after = copy before, tx = saved_state.fake_tx("ann", Moment.epoch())
+  var after = copy before, tx = saved_state.fake_tx(caller, Moment.epoch())
   make_edit(edit after)
   saved_state.run_rules(before, after, edit tx)
   broken = tx.broken_rule else return ""
@@ -38,4 +38,11 @@ test "only a station's own logger adds its tips" {
 test "a station that has tips is never removed" {
   expect broken_rule(state => state.stations.remove("kew"))
     == "a station that has tips is never removed"
+}
+
+test "no logger moves a first date" {
+  moved = Station { ..kew, first_date: time.date(Moment.epoch()) }
+  expect broken_rule(state => state.stations.put("kew", moved)) == ""
+  expect broken_rule("key:1", state => state.stations.put("kew", moved))
+    == "no logger moves a first date"
 }

@@ -47,6 +47,9 @@ pub fn record(
     }
   }
 
+  // No tip moves the start of a record.
+  claim identical(state.stations, (old state).stations)
+
   claim if succeeds {
     state.tips.count_in(:all) == (old state).tips.count_in(:all) + result
   }
