@@ -36,6 +36,22 @@ test "the page shows each station's hours and days, with the wettest first" with
   })
 }
 
+test "a day or an hour before the record has a dash, and isn't shown as dry" with scenarios {
+  with_server(() => {
+    admin = log_in("admin")
+    _ = add_station(admin, "kew", first_date: none)
+    expect rows_in(admin.get("/").body) == ["Gauge at kew kew 2027-03-02 0.0 – 0.0 – –"]
+    move_clock(1h)
+    expect rows_in(admin.get("/").body) == ["Gauge at kew kew 2027-03-02 0.0 0.0 0.0 – –"]
+    _ = move_first_date(admin, "kew", "2027-03-01")
+    expect rows_in(admin.get("/").body) == ["Gauge at kew kew 2027-03-02 0.0 0.0 0.0 0.0 –"]
+
+    // If the server's clock is set back, even the day under way can be before the record.
+    move_clock(-48h)
+    expect rows_in(admin.get("/").body) == ["Gauge at kew kew – – – – – –"]
+  })
+}
+
 test "a station's name can't add markup to the page" with scenarios {
   with_server(() => {
     admin = log_in("admin")

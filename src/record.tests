@@ -82,6 +82,19 @@ test "when a tip races a move past it, it's either saved or refused, and the mov
   })
 }
 
+test "a day outside the record has no total, and isn't reported as dry" with scenarios {
+  with_server(() => {
+    admin = log_in("admin")
+    _ = set_up_station(admin, "kew", first_date: "2026-10-25")
+    for date in ["2026-10-24", "2027-03-03", "2099-01-01"] {
+      refusal = admin.get("/stations/kew/days/{date}")
+      expect refusal.status() == 404 and refusal.text_at("error") == "no_record"
+    }
+
+    for date in ["2026-10-25", "2027-03-02"] { expect tenths_on(admin, "kew", date) == 0 }
+  })
+}
+
 table Place  | zone: Str {
   london     | "Europe/London"
   singapore  | "Asia/Singapore"
