@@ -40,10 +40,11 @@ fn period_of(zone: Zone, total: Total) -> Period {
 data DayReport is Json { station: Text, date: Date, total: Period, hours: List<Period> }
 
 fn show_day(_: SignedIn<Text>, request: Request, code: Code, date: Date) -> DayReport {
+  now = Clock.now()
   database.read(request, state => {
     found = state.station(code)
     zone = found.zone()
-    rain = tips.totals_for(state, code, found.bucket, tips.regular_day(code, zone, date))
+    rain = tips.totals_for(state, code, found.bucket, tips.regular_day(code, zone, date), now)
     hours = rain.hours.map(total => period_of(zone, total))
     DayReport { station: code, date, total: period_of(zone, rain.whole), hours }
   })

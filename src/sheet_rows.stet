@@ -72,7 +72,7 @@ pub fn parts_of(
     invariant parts.size == done
       and every i, part in parts { part.span == spans[i] and is_right_part(state, kind, part) }
 
-    parts.push(Part { span, rows: rows_of(state, kind, span) })
+    parts.push(Part { span, rows: rows_of(state, kind, span, now) })
   }
 
   parts
@@ -90,8 +90,12 @@ fn span_of(state: State, code: Str, from: Date, to: Date, now: Moment) -> Span {
   Span { code, station: found, first, last: min(to, found.today(now)) }
 }
 
-fn rows_of(state: State, kind: Sheet, span: Span) -> List<Row> {
+fn rows_of(state: State, kind: Sheet, span: Span, now: Moment) -> List<Row> {
   proved require state.station_row(span.code) == span.station
+  proved require every date: Date {
+    if span.first <= date <= span.last { state.has_in_record(span.code, date, now) }
+  }
+
   claim succeeds
     == every date in span.first.through(span.last) { state.day_of(span.code, date) is not none }
   claim if succeeds {
@@ -112,7 +116,7 @@ fn rows_of(state: State, kind: Sheet, span: Span) -> List<Row> {
     invariant are_right_rows(state, kind, span.code, rows, first, first + done - 1)
 
     day = tips.regular_day(span.code, zone, date)
-    rain = tips.totals_for(state, span.code, span.station.bucket, day)
+    rain = tips.totals_for(state, span.code, span.station.bucket, day, now)
     more = rows_of_day(kind, rain)
     proof one_day_is_right(state, kind, span.code, rain, more)
     proof next_day_joins(state, kind, span.code, rows, more, first, first + done)

@@ -62,6 +62,14 @@ pub spec fn State.is_from_first_date(self, code: Str, moment: Moment) -> Bool {
     and first_date <= day.date
 }
 
+// Whether `date` is from the station's first date to that of its day under way.
+pub spec fn State.has_in_record(self, code: Str, date: Date, now: Moment) -> Bool {
+  @station_row(code)?.first_date is some(first_date)
+    and @zone_of(code) is some(zone)
+    and days.date_at(zone, now) is some(today)
+    and first_date <= date <= today
+}
+
 // A tip without a day would be acknowledged, and then be in no total.
 spec fn State.every_tip_has_a_day(self) -> Bool {
   every code: Text, moment: Moment {

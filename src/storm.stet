@@ -32,8 +32,8 @@ fn reading_of(state: State, code: Str, station: Station, now: Moment) -> Reading
   Reading {
     code,
     station,
-    today: today.map(day => tips.totals_for(state, code, station.bucket, day)),
-    yesterday: yesterday.map(day => tips.totals_for(state, code, station.bucket, day)),
+    today: today.map(day => tips.totals_for(state, code, station.bucket, day, now)),
+    yesterday: yesterday.map(day => tips.totals_for(state, code, station.bucket, day, now)),
     last_tip: tips.last(state, code, zone, station.record_start()),
   }
 }

@@ -208,8 +208,11 @@ pub spec fn is_saved_day(state: State, code: Str, rain: DayTotals) -> Bool {
 
 // Totals are worked out from the tips each time, so none can be stale. The caller passes the bucket
 // and the day, so that a sheet looks up its station only once.
-pub fn totals_for(state: State, code: Str, bucket: Bucket, day: Day) -> DayTotals {
+pub fn totals_for(state: State, code: Str, bucket: Bucket, day: Day, now: Moment) -> DayTotals {
   proved require state.station_row(code)?.bucket == bucket and state.day_of(code, day.date) == day
+
+  // Every total comes from here, and one for a day outside the record would say that it was dry.
+  proved require state.has_in_record(code, day.date, now)
   claim result.day == day and is_saved_day(state, code, result)
 
   moments = saved_in(state, code, day)
