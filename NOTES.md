@@ -5,10 +5,6 @@
   minutes and Troll by two hours, and a few places have jumped once, as Samoa did in 2011. The spec
   allows no such day. So a zone that will have one in the coming year is refused for a new station,
   and a tip on such a day is refused, as is an export that covers one.
-- **Is a day without tips dry, or missing?** A logger only reports tips, so a broken gauge, or a file
-  that hasn't been uploaded yet, looks like no rain. Both are exported as 0. Exports leave out the
-  days before a station's record began and those still to come, but a day's JSON gives 0 for them, as
-  does the storm page for a new station's day before. They could say "no record" instead.
 - **Can a station's bucket or zone change?** Either would rewrite totals that the climate office
   already has, so for now neither can. A new gauge is a new station.
 - **Should a false tip be removable,** such as one from cleaning a gauge? The spec has no
@@ -34,9 +30,10 @@
 5. A tip is never counted twice, however often and by whichever route it's sent.
 6. A tip that was acknowledged is never lost.
 7. Only a station's own logger adds its tips, and only coordinators see the totals.
-8. No logger can change where a record starts.
-9. Moving a first date loses no tip, and changes no total of a day that's in the record both before
-   and after.
+8. No sheet, reply or page gives a total for a day outside its station's record.
+9. No logger can change where a record starts.
+10. Moving a first date loses no tip, and changes no total of a day that's in the record both before
+    and after.
 
 ## Other rules
 - A timestamp without an offset is refused, since it could be either of two hours when the clocks go
@@ -62,6 +59,8 @@
   Islands, that hour runs on through the change.
 - A day is also irregular if the clocks skip or repeat its 9 a.m., or change twice in it, which no
   real zone's do. The storm page shows a dash for an irregular day.
+- Within a record, a day without tips is 0, even if its gauge was broken or its file is still to come.
+  Outside it, a day's JSON gets 404 `no_record`, and the storm page has a dash for a day or an hour.
 - An export has the days asked for that are in each station's record, wherever its first tip is. A
   late tip changes a day that has already ended.
 - The storm page shows millimetres, with the station that's had the most rain in its current day first.

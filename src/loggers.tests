@@ -2,7 +2,8 @@ import tasks
 import time
 import server/scenarios { Reply, TestClient, anonymous, power_loss, start }
 import ./network {
-  log_in, logger_for, post_tips, set_up_station, tenths_on, upload_files, with_server,
+  log_in, logger_for, move_first_date, post_tips, set_up_station, tenths_on, upload_files,
+  with_server,
 }
 
 test "tips go to their own hour and day, in a day of 25 hours" with scenarios {
@@ -61,6 +62,11 @@ test "one bad tip refuses the whole request" with scenarios {
       == "irregular_day"
     expect tenths_on(admin, "apia", "2027-02-02") == 0
     expect admin.get("/stations/apia/days/2011-12-30").text_at("error") == "irregular_day"
+
+    // Before the record, it doesn't matter that a day is irregular.
+    _ = move_first_date(admin, "apia", "2012-01-01")
+    expect post_tips(logger, ["2011-12-29T12:00:00-10:00"]).text_at("error") == "before_record"
+    expect admin.get("/stations/apia/days/2011-12-30").text_at("error") == "no_record"
 
     // In UTC, this one's day would begin before the year 0. It's also before any record.
     utc_logger = set_up_station(admin, "kew")

@@ -43,6 +43,10 @@ fn show_day(_: SignedIn<Text>, request: Request, code: Code, date: Date) -> DayR
   now = Clock.now()
   database.read(request, state => {
     found = state.station(code)
+    if not found.has_in_record(date, now) {
+      fail error.new(404, "that day isn't in the station's record", code: "no_record")
+    }
+
     zone = found.zone()
     rain = tips.totals_for(state, code, found.bucket, tips.regular_day(code, zone, date), now)
     hours = rain.hours.map(total => period_of(zone, total))

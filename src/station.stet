@@ -41,3 +41,7 @@ pub fn Station.record_start(self) -> Date {
 pub fn Station.today(self, now: Moment) -> Date {
   days.date_at(@zone(), now) else panic("the clock is before the year 10000")
 }
+
+pub fn Station.has_in_record(self, date: Date, now: Moment) -> Bool {
+  @record_start() <= date <= @today(now)
+}

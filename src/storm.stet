@@ -1,12 +1,13 @@
 // The table of every station's rain right now, which the live page shows.
 import markup
-import ./days
+import zone as zones { Zone }
+import ./days { Day }
 import ./state { State }
 import ./station { Station }
 import ./tips
 import ./totals { DayTotals }
 
-// A day is none if it doesn't last 23, 24 or 25 hours.
+// A day is none if it's before the record, or doesn't last 23, 24 or 25 hours.
 data Reading {
   code: Text,
   station: Station,
@@ -15,20 +16,32 @@ data Reading {
   last_tip: Moment?,
 }
 
+spec fn is_recorded(state: State, code: Str, moment: Moment, now: Moment) -> Bool {
+  state.has_day_for(code, moment)
+    and state.zone_of(code) is some(zone)
+    and days.containing(zone, moment) is some(day)
+    and state.has_in_record(code, day.date, now)
+}
+
 fn reading_of(state: State, code: Str, station: Station, now: Moment) -> Reading {
   proved require state.station_row(code) == station
   claim if result.today is some(rain) { tips.is_saved_day(state, code, rain) and rain.day.has(now) }
   claim if result.yesterday is some(rain) { tips.is_saved_day(state, code, rain) }
 
-  // A day that the station has is never left out, and the day before is the one just before.
-  claim if state.has_day_for(code, now) { result.today is not none }
-  claim if result.today is some(rain) and state.has_day_for(code, rain.day.start - 1us) {
+  // A day in the station's record is never left out, and the day before is the one just before.
+  claim if is_recorded(state, code, now, now) { result.today is not none }
+  claim if result.today is some(rain) and is_recorded(state, code, rain.day.start - 1us, now) {
     result.yesterday is some(earlier) and earlier.day.has(rain.day.start - 1us)
   }
 
   zone = station.zone()
-  today = days.containing(zone, now)
-  yesterday = if today is some(day) { days.containing(zone, day.start - 1us) } else { none }
+  today = recorded_day(station, zone, now, now)
+  yesterday = if today is some(day) {
+    recorded_day(station, zone, day.start - 1us, now)
+  } else {
+    none
+  }
+
   Reading {
     code,
     station,
@@ -36,6 +49,11 @@ fn reading_of(state: State, code: Str, station: Station, now: Moment) -> Reading
     yesterday: yesterday.map(day => tips.totals_for(state, code, station.bucket, day, now)),
     last_tip: tips.last(state, code, zone, station.record_start()),
   }
+}
+
+fn recorded_day(station: Station, zone: Zone, moment: Moment, now: Moment) -> Day? {
+  day = try days.containing(zone, moment)
+  if station.has_in_record(day.date, now) { day } else { none }
 }
 
 // The rain in the clock hour that has `moment`, which may be on either side of 9 a.m.
