@@ -24,9 +24,9 @@ pub fn add_routes(edit router: http.Router<Text>) {
 }
 
 // A total as it's shown, in the station's local time.
-data Period is Json { start: Text, end: Text, tips: Int, tenths_mm: Int }
+data Period is Json { start: Text, end: Text, tips: Int, tenths_mm: Int, ended: Bool }
 
-fn period_of(zone: Zone, total: Total) -> Period {
+fn period_of(zone: Zone, total: Total, now: Moment) -> Period {
   // The offset tells apart the two hours that the clocks repeat.
   pattern = "%FT%T%:z"
   Period {
@@ -34,6 +34,7 @@ fn period_of(zone: Zone, total: Total) -> Period {
     end: zone.format(pattern, total.end),
     tips: total.tips,
     tenths_mm: total.tenths_mm,
+    ended: total.end <= now,
   }
 }
 
@@ -49,8 +50,8 @@ fn show_day(_: SignedIn<Text>, request: Request, code: Code, date: Date) -> DayR
 
     zone = found.zone()
     rain = tips.totals_for(state, code, found.bucket, tips.regular_day(code, zone, date), now)
-    hours = rain.hours.map(total => period_of(zone, total))
-    DayReport { station: code, date, total: period_of(zone, rain.whole), hours }
+    hours = rain.hours.map(total => period_of(zone, total, now))
+    DayReport { station: code, date, total: period_of(zone, rain.whole, now), hours }
   })
 }
 
@@ -92,7 +93,7 @@ fn sheet_of(state: State, kind: Sheet, wanted: Wanted, now: Moment) -> csv.Write
 }
 
 fn cells_of(code: Str, zone: Zone, date: Date, total: Total, now: Moment) -> List<Text> {
-  Period { start, end, tips: tip_count, tenths_mm } = period_of(zone, total)
+  Period { start, end, tips: tip_count, tenths_mm, ended } = period_of(zone, total, now)
   hours = (total.end - total.start) / 1h
-  [code, "{date}", start, end, "{hours}", "{tip_count}", "{tenths_mm}", "{total.end <= now}"]
+  [code, "{date}", start, end, "{hours}", "{tip_count}", "{tenths_mm}", "{ended}"]
 }

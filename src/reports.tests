@@ -1,4 +1,4 @@
-import server/scenarios { anonymous }
+import server/scenarios { anonymous, move_clock }
 import ./network { add_station, log_in, post_tips, set_up_station, with_server }
 import ./station { Station }
 
@@ -48,6 +48,21 @@ test "the network's sheet runs from each station's first day to the one under wa
       "kew,2027-03-01,2027-02-28T09:00:00+00:00,2027-03-01T09:00:00+00:00,24,1,2,true",
       "kew,2027-03-02,2027-03-01T09:00:00+00:00,2027-03-02T09:00:00+00:00,24,0,0,false",
     ]
+  })
+}
+
+test "a day's JSON says which of its hours have ended, as the hourly sheet does" with scenarios {
+  with_server(() => {
+    admin = log_in("admin")
+    _ = add_station(admin, "kew")
+    move_clock(2h)
+    day = admin.get("/stations/kew/days/2027-03-02")
+    rows = admin.get("/exports/hourly.csv?from=2027-03-02&to=2027-03-02").body.lines()[1..]
+    expect day.json_at("total.ended") == "false"
+    for hour in 0..24 {
+      ended = "{hour < 2}"
+      expect day.json_at("hours.{hour}.ended") == ended and rows[hour].ends_with(ended)
+    }
   })
 }
 
