@@ -1,5 +1,5 @@
-import server/scenarios
-import ./network { log_in, with_server }
+import server/scenarios { Reply, anonymous }
+import ./network { add_station, log_in, with_server }
 
 test "a download that a browser asks for is refused with a page" with scenarios {
   with_server(() => {
@@ -8,5 +8,63 @@ test "a download that a browser asks for is refused with a page" with scenarios 
     expect refusal.status() == 400 and refusal.header("content-type").starts_with("text/html")
     expect refusal.contains("The last day is before the first.")
     expect refusal.body.contains(`<a href="/">`)
+  })
+}
+
+const browsers_accept = "text/html,application/xhtml+xml,application/xml;q=0.9,*/*;q=0.8"
+
+fn reason_on(page: Reply) -> Text {
+  (page.body.cut_text(`<p role="alert">`).1 else panic("it has no reason")).cut_text("</p>").0
+}
+
+fn is_plain_sentence(text: Str) -> Bool {
+  text.get(0) is some('A'..='Z') and text.ends_with(".") and text.find_in(symbols) is none
+}
+
+const symbols = ascii_set(`{}_:/"<`)
+
+// Each kind of thing that the form's fields, or an old link, could hold.
+fn every_download() -> List<Text> {
+  var paths = List<Text>()
+  for sheet in ["daily", "hourly"] {
+    for from in ["", "from=&", "from=2026-02-30&", "from=1900-01-01&", "from=2027-03-01&"] {
+      for to in ["", "to=%3Cb%3E&", "to=2011-12-02&", "to=9999-12-31&"] {
+        for station in ["", "apia", "kew", "Apia", "%ff"] {
+          paths.push("/exports/{sheet}.csv?{from}{to}station={station}")
+        }
+      }
+    }
+  }
+
+  paths
+}
+
+test "whatever a browser asks for, it gets a program's sheet, or its status with a plain reason"
+    with scenarios {
+  set_time_limit(120s)
+  with_server(() => {
+    program = log_in("admin")
+    browser = program.with_header("accept", browsers_accept)
+    stranger = anonymous().with_header("accept", browsers_accept)
+    for code in ["apia", "apia-2"] {
+      _ = add_station(program, code, "Pacific/Apia", first_date: "2011-12-01")
+    }
+
+    var codes = Set<Text>()
+    for path in every_download() {
+      (plain, shown, sent_away) = (program.get(path), browser.get(path), stranger.get(path))
+      expect shown.status() == plain.status()
+      if plain.status() == 200 {
+        expect shown.header("content-type").starts_with("text/csv") and shown.body == plain.body
+      } else {
+        codes.add(plain.text_at("error"))
+        expect shown.header("content-type").starts_with("text/html")
+        expect is_plain_sentence(reason_on(shown)) and shown.body.contains(`<a href="/">`)
+      }
+
+      expect sent_away.status() == 303 and sent_away.header("location") == "/sign-in"
+    }
+
+    expect codes.keys().sorted() == ["bad_request", "irregular_day", "not_found", "too_many_rows"]
   })
 }
