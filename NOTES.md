@@ -63,6 +63,9 @@
   Outside it, a day's JSON gets 404 `no_record`, and the storm page has a dash for a day or an hour.
 - An export has the days asked for that are in each station's record, wherever its first tip is. A
   late tip changes a day that has already ended.
+- If a request for an export names `text/html` in its `Accept`, and not with `q=0`, a refusal keeps
+  its status but is a page with the reason and a link to the storm page. Someone who's signed out is
+  sent to sign in. Others get JSON, even for `*/*`, and a sheet is CSV for everyone.
 - The storm page shows millimetres, with the station that's had the most rain in its current day first.
 - If the storm page loses touch with the server, it catches up or warns within about a minute.
 - Every coordinator manages every station.

@@ -5,7 +5,6 @@
 // hold.
 
 import cores
-import error
 import settings
 import system
 import server/auth
@@ -20,6 +19,7 @@ import ./first_dates
 import ./keys
 import ./live
 import ./loggers
+import ./refusals
 import ./reports
 import ./state { database }
 import ./stations
@@ -36,12 +36,6 @@ fn add_routes(edit router: http.Router<Text>) {
 
 fn sign_in(request: http.SignInRequest) -> auth.SignIn<Text> {
   members.identify_caller(request, database.members())
-}
-
-// Someone who opens the storm page without a session is sent to the form.
-fn respond_to_failure(request: http.Request, failure: error.Error) -> http.Response {
-  if failure.status == 401 and request.path == "/" { return http.redirect("/sign-in") }
-  http.coded_errors(request, failure)
 }
 
 fn main() {
@@ -67,7 +61,7 @@ fn main() {
         port,
         http_config,
         sign_in,
-        respond_to_failure,
+        refusals.respond,
         add_routes,
         store: database.upkeep(),
       )

@@ -68,3 +68,42 @@ test "whatever a browser asks for, it gets a program's sheet, or its status with
     expect codes.keys().sorted() == ["bad_request", "irregular_day", "not_found", "too_many_rows"]
   })
 }
+
+test "each refusal gives its own reason" with scenarios {
+  with_server(() => {
+    browser = log_in("admin").with_header("accept", browsers_accept)
+    for code in ["apia", "apia-2"] {
+      _ = add_station(browser, code, "Pacific/Apia", first_date: "2011-12-01")
+    }
+
+    reasons = [
+      ("from=&to=2026-01-01", "The first day has to be one date"),
+      ("from=2026-01-01&to=2026-02-30", "The last day has to be one date"),
+      ("from=2026-01-01&to=2026-01-01&station=Apia", "lower-case letters"),
+      ("from=2026-01-01&to=2026-01-01&station=kew", "no station with that code"),
+      ("from=2011-12-01&to=2027-01-01", "ask for at most 10,000 days"),
+      ("from=2011-12-01&to=2012-01-01", "The day 2011-12-30 at apia doesn't last"),
+    ]
+    for (query, reason) in reasons {
+      expect browser.get("/exports/hourly.csv?{query}").contains(reason)
+    }
+  })
+}
+
+expect reason_for(error.unavailable("the disk is slow"))
+  == "The server couldn't make it just now, so try again later, or ask for fewer days."
+
+test "a caller that doesn't name HTML gets JSON, as does any other route's" with scenarios {
+  with_server(() => {
+    admin = log_in("admin")
+    backwards = "/exports/daily.csv?from=2026-10-26&to=2026-10-25"
+    for accept in ["*/*", "text/csv", "text/*", "application/json", "text/html;q=0, */*", ";;"] {
+      expect admin.with_header("accept", accept).get(backwards).text_at("field") == "to"
+      expect anonymous().with_header("accept", accept).get(backwards).status() == 401
+    }
+
+    browser = admin.with_header("accept", browsers_accept)
+    expect browser.get("/stations/kew/days/2026-10-25").text_at("error") == "not_found"
+    expect anonymous().with_header("accept", browsers_accept).get("/live/table").status() == 401
+  })
+}

@@ -68,7 +68,8 @@ fn export_hourly(_: SignedIn<Text>, request: Request, wanted: Wanted) -> Respons
 
 fn download(request: Request, kind: Sheet, wanted: Wanted) -> Response {
   if wanted.to < wanted.from {
-    fail error.with_field(error.bad_request("is before from"), "to")
+    refusal = error.with_field(error.bad_request("is before from"), "to")
+    fail error.with_sentence(refusal, "The last day is before the first.")
   }
 
   now = Clock.now()

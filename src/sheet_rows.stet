@@ -60,10 +60,15 @@ pub fn parts_of(
   }
 
   if spans.sum(span => span.day_count()) > kind.max_station_days {
-    fail error.new(
+    refusal = error.new(
       422,
       "ask for at most {kind.max_station_days} days, added up over the stations",
       code: "too_many_rows",
+    )
+    fail error.with_sentence(
+      refusal,
+      `That's too many rows, so ask for at most {limit} days, added up over the stations.`,
+      [("limit", kind.max_station_days.with_commas())],
     )
   }
 

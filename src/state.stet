@@ -26,7 +26,10 @@ pub const database = saved_state.Database<State>.new()
 
 // Fails with 404 if there's no such station.
 pub fn State.station(self, code: Str) -> Station {
-  @stations.get(code) else fail error.not_found("there's no such station")
+  @stations.get(code) else {
+    refusal = error.not_found("there's no such station")
+    fail error.with_sentence(refusal, "There's no station with that code.")
+  }
 }
 
 // A claim's view of a station and its zone. The size and each `returns` only tell the prover that

@@ -175,7 +175,11 @@ pub fn last(state: State, code: Str, zone: Zone, first_date: Date) -> Moment? {
 pub fn regular_day(code: Str, zone: Zone, date: Date) -> Day {
   days.ending_on(zone, date) else {
     refusal = error.new(422, "doesn't last 23, 24 or 25 hours", code: "irregular_day")
-    fail error.with_field(refusal, "{code}/days/{date}")
+    fail error.with_sentence(
+      error.with_field(refusal, "{code}/days/{date}"),
+      `The day {date} at {station} doesn't last 23, 24 or 25 hours, so choose dates that leave it out.`,
+      [("date", "{date}"), ("station", code)],
+    )
   }
 }
 
