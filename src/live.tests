@@ -1,12 +1,6 @@
 import server/scenarios { OpenStream, anonymous, move_clock }
-import ./network { add_station, log_in, move_first_date, post_tips, set_up_station, with_server }
-
-// The text of each of the page's table rows, with a space between its cells.
-fn rows_in(html: Str) -> List<Text> {
-  html.split_text("<th scope=\"row\">").list()[1..].map(row => {
-    pieces = row.cut_text("</tr>").0.split('<').map(piece => (piece.cut('>').1 else piece).trim())
-    pieces.filter(piece => not piece.is_empty()).join(" ")
-  })
+import ./network {
+  add_station, log_in, move_first_date, post_tips, rows_in, set_up_station, with_server,
 }
 
 test "the page shows each station's hours and days, with the wettest first" with scenarios {

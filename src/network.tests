@@ -82,3 +82,11 @@ pub fn add_coordinator(admin: TestClient, name: Str) -> Text {
   login = json.object().put("name", name).put("password", "{name} password").finish()
   admin.post("/coordinators", login).text_at("id")
 }
+
+// The text of each of the storm page's table rows, with a space between its cells.
+pub fn rows_in(html: Str) -> List<Text> {
+  html.split_text("<th scope=\"row\">").list()[1..].map(row => {
+    pieces = row.cut_text("</tr>").0.split('<').map(piece => (piece.cut('>').1 else piece).trim())
+    pieces.filter(piece => not piece.is_empty()).join(" ")
+  })
+}
