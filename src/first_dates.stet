@@ -53,14 +53,24 @@ pub fn are_missing(state: State) -> Bool {
   state.stations.all().values().any(station => station.first_date is none)
 }
 
-// Starts each such station's record where its exports used to start: on the day that it was added,
-// or the day of its first tip if that's earlier.
+// Starts each such station's record where its exports used to start.
 pub fn fill_in(edit state: State) {
   for code in state.stations.all().keys() {
     found = state.station(code)
     if found.first_date is not none { continue }
-    began = min(found.added_at, tips.first(state, code) else found.added_at)
-    date = days.date_at(found.zone(), began) else panic("the clock is before the year 10000")
+    date = days.date_at(found.zone(), began(state, code, found))
+      else panic("the clock is before the year 10000")
     state.stations.put(code, Station { ..found, first_date: date })
   }
+}
+
+// When the station was added or first tipped, whichever is earlier.
+fn began(state: State, code: Str, station: Station) -> Moment {
+  claim result <= station.added_at
+  claim result == station.added_at or tips.has_tip(state, code, result)
+  claim every tip: Moment {
+    if tips.has_tip(state, code, tip) { result <= tip }
+  }
+
+  min(station.added_at, tips.first(state, code) else station.added_at)
 }

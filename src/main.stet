@@ -1,8 +1,8 @@
 // A server that turns rain gauges' tips into hourly and observation-day totals.
 //
-// days.stet and totals.stet have the arithmetic, tips.stet joins them to the store, sheet_rows.stet
-// lays out the exports, and state.stet has the data and its rules. NOTES.md lists what must always
-// hold.
+// days.stet and totals.stet have the arithmetic, tips.stet joins them to the store,
+// first_dates.stet sets where a record starts, sheet_rows.stet lays out the exports, and state.stet
+// has the data and its rules. NOTES.md lists what must always hold.
 
 import cores
 import settings
