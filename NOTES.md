@@ -1,24 +1,9 @@
 # Notes
 
 ## Open questions
-- **What about a day that can't last 23, 24 or 25 hours?** Lord Howe Island moves its clocks by 30
-  minutes and Troll by two hours, and a few places have jumped once, as Samoa did in 2011. The spec
-  allows no such day. So a zone that will have one in the coming year is refused for a new station,
-  and a tip on such a day is refused, as is an export that covers one.
-- **Can a station's bucket or zone change?** Either would rewrite totals that the climate office
-  already has, so for now neither can. A new gauge is a new station.
-- **Should a false tip be removable,** such as one from cleaning a gauge? The spec has no
-  corrections, so a saved tip stays.
-- **Should a removed coordinator's keys end?** They go on working, so that loggers in the field do. So
-  someone who kept a key can still add tips, which can't be removed, until it's revoked. A station's
-  list of keys says who made each.
-- **Should a station keep the zone rules that its totals were sent under?** Days are worked out by
-  the rules that are built into the program. A rebuild that corrects a zone's past can move saved
-  tips to another day or make their day irregular, and nobody is told. Saving each day's start and
-  end would prevent that, but would also keep a mistake in the rules.
-- **Do all of a logger's rows have the same columns?** The spec gives no format, so rows may differ,
-  and other columns may hold times. That leaves some damage that can't be seen (below). A fixed
-  format would catch more, but would refuse any logger that doesn't keep to it.
+- **Should a first date be able to go back before 1900?** An older station whose first tip is before
+  1900 starts there. Once its date has been moved, it can't go back that far, so those tips stay saved
+  but can't be shown again.
 
 ## Rules that must always hold
 1. Every tip falls in exactly one clock hour and one observation day, and a tip exactly at 9:00
@@ -50,15 +35,19 @@
   day is irregular. A tip may be at most 15 minutes ahead of the server's clock.
 - One bad tip or row refuses its whole request or file, and the error names it. It's always safe to
   send either again.
-- A file is refused if a tip seems to be hidden in another column: if its header has a date and time
-  in it, if a quoted cell runs on into a line that has one, or if a row has both more columns and more
-  of them than other rows. A hidden tip can still be missed if its own row is cut off, or if the
-  file's whole rows differ in length, or there are none.
+- A file needs no fixed columns. It's refused if a tip seems to be hidden in another column: if its
+  header has a date and time in it, if a quoted cell runs on into a line that has one, or if a row has
+  both more columns and more of them than other rows. A hidden tip can still be missed if its own row
+  is cut off, or if the file's whole rows differ in length, or there are none.
 - An hour lasts 60 minutes and starts on the station's own clock's hour. One that the clocks repeat is
   two rows, told apart by their offsets. Where they change partway through an hour, as on the Chatham
   Islands, that hour runs on through the change.
-- A day is also irregular if the clocks skip or repeat its 9 a.m., or change twice in it, which no
-  real zone's do. The storm page shows a dash for an irregular day.
+- A day is irregular if it can't last 23, 24 or 25 hours, as on Lord Howe Island, whose clocks move by
+  30 minutes, or in Samoa in 2011. So is one in which the clocks skip or repeat its 9 a.m., or change
+  twice. A tip on such a day is refused, as are its JSON and an export that has it, and the storm page
+  shows a dash. A zone that will have one in the coming year is refused for a new station.
+- Days follow the zone rules of the build. A rebuild that corrects a zone's past can move saved tips
+  to another day, or make their day irregular.
 - Within a record, a day without tips is 0, even if its gauge was broken or its file is still to come.
   Outside it, a day's JSON gets 404 `no_record`, and the storm page has a dash for a day or an hour.
 - An export has the days asked for that are in each station's record, wherever its first tip is. A
@@ -68,7 +57,10 @@
   sent to sign in. Others get JSON, even for `*/*`, and a sheet is CSV for everyone.
 - The storm page shows millimetres, with the station that's had the most rain in its current day first.
 - If the storm page loses touch with the server, it catches up or warns within about a minute.
-- Every coordinator manages every station.
+- Every coordinator manages every station. The keys that a removed coordinator made work until they're
+  revoked, and a station's list of keys says who made each.
+- A station's bucket size and zone stay fixed, so a new gauge is a new station. A saved tip stays,
+  even a false one.
 - A station's code is 1 to 40 lower-case letters, digits or hyphens, and doesn't start with a hyphen.
   Its name has up to 200 bytes, and its bucket holds 1 to 1,000 tenths of a millimetre.
 - There can be 2,000 stations, each with 10 keys, 20,000 tips in a day and 10 million in all.
