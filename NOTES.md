@@ -1,9 +1,7 @@
 # Notes
 
 ## Open questions
-- **Should a first date be able to go back before 1900?** An older station whose first tip is before
-  1900 starts there. Once its date has been moved, it can't go back that far, so those tips stay saved
-  but can't be shown again.
+None.
 
 ## Rules that must always hold
 1. Every tip falls in exactly one clock hour and one observation day, and a tip exactly at 9:00
@@ -19,6 +17,12 @@
 9. No logger can change where a record starts.
 10. Moving a first date loses no tip, and changes no total of a day that's in the record both before
     and after.
+11. A first date can't be moved before 1900.
+12. An hour or a day is complete only if its own station's logger reported all of it and no outage
+    touches it. A day is complete exactly when all its hours are.
+13. A request's tips and period are saved together or not at all, even in a crash, and survive once
+    acknowledged.
+14. No period or outage changes a total.
 
 ## Other rules
 - A timestamp without an offset is refused, since it could be either of two hours when the clocks go
@@ -30,7 +34,7 @@
   record stay saved, so their station can't be removed. They show nowhere, not even as its last tip,
   until the date is moved back.
 - A station that was saved before there were first dates gets the day on which it was added, or the
-  day of its first tip if that's earlier, even before 1900.
+  day of its first tip if that's earlier, even before 1900. Once moved, it can't go back that far.
 - A tip in a day before the first date gets 422 `before_record`, even if it's already saved or its
   day is irregular. A tip may be at most 15 minutes ahead of the server's clock.
 - One bad tip or row refuses its whole request or file, and the error names it. It's always safe to
@@ -48,14 +52,37 @@
   shows a dash. A zone that will have one in the coming year is refused for a new station.
 - Days follow the zone rules of the build. A rebuild that corrects a zone's past can move saved tips
   to another day, or make their day irregular.
-- Within a record, a day without tips is 0, even if its gauge was broken or its file is still to come.
-  Outside it, a day's JSON gets 404 `no_record`, and the storm page has a dash for a day or an hour.
+- A logger's period says "these are all my tips from `from` until just before `to`", and a `date`
+  stands for that observation day's start and end. Periods may repeat, overlap and come in any order.
+  A late tip still counts, and so does one without a period.
+- Half a pair, a `to` that isn't after `from`, or a `date` with either gets 400. A null, or a form's
+  empty field, counts as left out. With a period, a post needs no `tips`, but an upload needs its file.
+- A period gets 422 if it ends over 15 minutes ahead (`future_period`), starts before the record
+  (`before_record`), leaves out one of its request's tips (`outside_period`), or is an irregular `date`
+  (`irregular_day`). A pair may span an irregular day. A period's refusal comes before a tip's.
+- A coordinator's outage runs from `from` until just before a later `to`, and has a reason of 1 to 200
+  bytes. Outages may overlap, and reach outside the record or into the future. Tips in one still count.
+  Each has the name of whoever marked it, and any coordinator can withdraw it.
+- A moment is covered if it's in one of its station's periods and none of its outages, whichever came
+  first. An hour or a day is `complete` if it has ended and is all covered, `missing` if none of it is
+  covered and it has no tips, and otherwise `partial`. `complete_hours` counts its complete hours.
+- Periods and outages stay when a first date moves, and go when their station is removed. A station
+  that was saved before there were any starts with none.
+- Within a record, a day without tips is 0, and only its status says whether it was dry. Outside it, a
+  day's JSON gets 404 `no_record`, and the storm page has a dash for a day or an hour.
 - An export has the days asked for that are in each station's record, wherever its first tip is. A
   late tip changes a day that has already ended.
 - If a request for an export names `text/html` in its `Accept`, and not with `q=0`, a refusal keeps
   its status but is a page with the reason and a link to the storm page. Someone who's signed out is
   sent to sign in. Others get JSON, even for `*/*`, and a sheet is CSV for everyone.
 - The storm page shows millimetres, with the station that's had the most rain in its current day first.
+- Its "Reported to" is the latest end of a station's periods, or a dash if that isn't after the
+  record's start. With a dash, or once it's over 30 minutes ago, the row says "silent". During an
+  outage it says "out of order", and it may say both.
+- On that page alone, a logger that isn't silent is taken to have reported from that end up to now. A
+  figure gets a question mark if any of its time before now isn't covered. A dash gets none.
+- An open page catches up with periods and outages as with tips. It catches up within a minute with a
+  silence, or with an outage that begins or ends.
 - If the storm page loses touch with the server, it catches up or warns within about a minute.
 - Every coordinator manages every station. The keys that a removed coordinator made work until they're
   revoked, and a station's list of keys says who made each.
@@ -64,5 +91,8 @@
 - A station's code is 1 to 40 lower-case letters, digits or hyphens, and doesn't start with a hyphen.
   Its name has up to 200 bytes, and its bucket holds 1 to 1,000 tenths of a millimetre.
 - There can be 2,000 stations, each with 10 keys, 20,000 tips in a day and 10 million in all.
+- A station can have 1,000 outages, and 20,000 separate stretches of reported time. Periods that meet
+  or overlap are one stretch, so one that joins a stretch is never refused for this. One that would
+  start a stretch too many gets 409 `too_many_stretches`, and its tips can be sent without it.
 - A logger's request can have 20,000 tips and 2 MB.
 - An export can cover 10,000 station-days by the hour, or 250,000 by the day. A larger one is refused.
