@@ -57,6 +57,17 @@ pub fn post_tips(logger: TestClient, timestamps: [Text]) -> Reply {
   logger.post("/tips", json.object().put("tips", timestamps).finish())
 }
 
+// Posts the tips with fields that give a period, as `pair` and `whole_day` do.
+pub fn post_period(logger: TestClient, fields: [(Text, Text)], timestamps: [Text] = []) -> Reply {
+  var body = json.object().put("tips", timestamps)
+  for (name, value) in fields { body = body.put(name, value) }
+  logger.post("/tips", body.finish())
+}
+
+pub fn pair(from: Str, to: Str) -> List<(Text, Text)> { [("from", from), ("to", to)] }
+
+pub fn whole_day(date: Str) -> List<(Text, Text)> { [("date", date)] }
+
 pub fn tenths_on(coordinator: TestClient, code: Str, date: Str) -> Int {
   coordinator.get("/stations/{code}/days/{date}").int_at("total.tenths_mm")
 }
@@ -70,8 +81,9 @@ pub fn daily_tips(coordinator: TestClient, query: Str) -> List<(Text, Text, Int)
   csv.decode<DailyRow>(sheet.body, ',').map(row => (row.station, row.date, row.tips))
 }
 
-pub fn upload_files(logger: TestClient, files: [Str]) -> Reply {
-  parts = files.map(file => multipart.Part.file("file", "tips.csv", "text/csv", file))
+pub fn upload_files(logger: TestClient, files: [Str], fields: [(Text, Text)] = []) -> Reply {
+  var parts = files.map(file => multipart.Part.file("file", "tips.csv", "text/csv", file))
+  for (name, value) in fields { parts.push(:field(name, value)) }
   form = multipart.encode(parts) catch _ { panic("these parts can be encoded") }
   logger.with_header("content-type", form.content_type)
     .call_with_bytes("POST", "/uploads", form.body)

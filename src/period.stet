@@ -1,7 +1,17 @@
 // Periods of time, and sets of them.
+import error
 
 // The time from `from` until just before `to`.
 pub data Period { from: Moment, to: Moment } where from < to
+
+// Fails with 400 unless `to` is after `from`.
+pub fn Period.between(from: Moment, to: Moment) -> Period {
+  if to <= from {
+    fail error.with_field(error.bad_request("must be after from"), "to")
+  }
+
+  Period { from, to }
+}
 
 pub fn Period.has(self, moment: Moment) -> Bool { @from <= moment < @to }
 

@@ -12,11 +12,17 @@ import ./station { Station }
 // A tip is nothing but its key, so a gauge can't have two with the same timestamp.
 pub data Tip {}
 
+// Time that a logger has reported with no gap, from the moment in its key until just before `to`.
+pub data Stretch { to: Moment }
+
 pub type State {
   pub stations: store.Table<Text, Station> = store.Table(),                  // by code
   pub tips: store.Table<(Text, Moment), Tip, store.OnDisk> = store.Table(),  // by code and time
 
-  // Rises with each change to the stations or the tips, which is how live pages hear of one.
+  // By code and start. A station's stretches never meet, since its periods are joined as they come.
+  pub stretches: store.Table<(Text, Moment), Stretch, store.OnDisk> = store.Table(),
+
+  // Rises with each change to a table, which is how live pages hear of one.
   pub revision: Int = 0,
 }
 
@@ -96,12 +102,13 @@ pub State is saved_state.Stored {
   fn add_to_change(before: State, edit after: State, edit _tx: Tx) {
     is_same = after.stations.all_changes(before.stations, (_, _, _) => false)
       and after.tips.all_changes(before.tips, (_, _, _) => false)
+      and after.stretches.all_changes(before.stretches, (_, _, _) => false)
     if not is_same { after.revision += 1 }
   }
 
   fn rules(before: State, after: State, edit tx: Tx) {
     // A new table won't compile until it's listed here.
-    State { stations, tips, revision: _ } = after
+    State { stations, tips, stretches, revision: _ } = after
 
     gauges_are_fixed = stations.all_changes(before.stations, (_, was, now) => match (was, now) {
       (some(a), some(b)) => a.bucket == b.bucket and a.zone_name == b.zone_name
@@ -125,6 +132,18 @@ pub State is saved_state.Stored {
 
     own_tips = tips.all_changes(before.tips, ((code, _), _, _) => is_made_by_logger_of(tx, code))
     tx.guard_rule("only a station's own logger adds its tips", own_tips)
+
+    own_periods = stretches.all_changes(before.stretches, ((code, _), _, now) => {
+      if stations.has(code) { is_made_by_logger_of(tx, code) } else { now is none }
+    })
+
+    tx.guard_rule("only a station's own logger changes its periods", own_periods)
+
+    nothing_is_left = stations.all_changes(
+      before.stations,
+      (code, _, now) => now is not none or stretches.count_under(code) == 0,
+    )
+    tx.guard_rule("a removed station leaves nothing for the next with its code", nothing_is_left)
 
     dates_are_safe = not tx.caller_id.starts_with("key:")
       or stations.all_changes(before.stations, (_, was, now) => was?.first_date == now?.first_date)

@@ -3,12 +3,14 @@
 
 const kew = Station { name: "Kew", zone_name: "Europe/London", bucket: 2, added_at: Moment.epoch() }
 
-// Returns the rule that refuses this edit of a State that has "kew" and one tip, or "" if none
-// does.
+// Returns the rule that refuses this edit of a State that has "kew" and one tip, and "wick" and
+// one stretch, or "" if none does.
 fn broken_rule(caller: Str = "ann", make_edit: fn(edit State)) -> Text {
   var before = State {}
   before.stations.put("kew", kew)
   before.tips.put(("kew", Moment.epoch()), Tip {})
+  before.stations.put("wick", kew)
+  before.stretches.put(("wick", Moment.epoch()), Stretch { to: Moment.epoch() + 1h })
   var after = copy before, tx = saved_state.fake_tx(caller, Moment.epoch())
   make_edit(edit after)
   saved_state.run_rules(before, after, edit tx)
@@ -45,4 +47,24 @@ test "no logger moves a first date" {
   expect broken_rule(state => state.stations.put("kew", moved)) == ""
   expect broken_rule("key:1", state => state.stations.put("kew", moved))
     == "no logger moves a first date"
+}
+
+test "only a station's own logger changes its periods" {
+  rule = "only a station's own logger changes its periods"
+  longer = Stretch { to: Moment.epoch() + 2h }
+  for code in ["kew", "wick", "gone"] {
+    expect broken_rule("key:1", state => state.stretches.put((code, Moment.epoch()), longer))
+      == rule
+  }
+
+  expect broken_rule(state => state.stretches.remove(("wick", Moment.epoch()))) == rule
+}
+
+test "a removed station leaves nothing for the next with its code" {
+  expect broken_rule(state => state.stations.remove("wick"))
+    == "a removed station leaves nothing for the next with its code"
+  expect broken_rule(state => {
+    state.stations.remove("wick")
+    state.stretches.remove(("wick", Moment.epoch()))
+  }) == ""
 }

@@ -14,7 +14,7 @@ pub const max_per_day = 20_000
 const max_per_station = 10_000_000
 
 // How far a logger's clock may be ahead of the server's.
-const max_clock_lead = 15m
+pub const max_clock_lead = 15m
 
 pub spec fn has_tip(state: State, code: Str, moment: Moment) -> Bool {
   state.tips.row((code, moment)) is not none
