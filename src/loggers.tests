@@ -22,7 +22,7 @@ test "tips go to their own hour and day, in a day of 25 hours" with scenarios {
     expect receipt.body == `{"station":"kew","added":6,"duplicates":0}`
     day = admin.get("/stations/kew/days/2026-10-25")
     expect day.json_at("total")
-      == `{"start":"2026-10-24T09:00:00+01:00","end":"2026-10-25T09:00:00+00:00","tips":4,"tenths_mm":8,"ended":true}`
+      == `{"start":"2026-10-24T09:00:00+01:00","end":"2026-10-25T09:00:00+00:00","tips":4,"tenths_mm":8,"ended":true,"status":"partial","complete_hours":0}`
     expect day.int_at("hours.size") == 25
     for hour in 0..25 {
       expect day.int_at("hours.{hour}.tenths_mm") == if hour is 0 | 16 | 17 | 24 { 2 } else { 0 }

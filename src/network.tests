@@ -72,6 +72,32 @@ pub fn tenths_on(coordinator: TestClient, code: Str, date: Str) -> Int {
   coordinator.get("/stations/{code}/days/{date}").int_at("total.tenths_mm")
 }
 
+// Returns a day's row in the daily sheet, from its `hours` column on. It also checks that the day's
+// JSON agrees.
+pub fn day_ending(coordinator: TestClient, code: Str, date: Str) -> Text {
+  sheet = coordinator.get("/exports/daily.csv?station={code}&from={date}&to={date}")
+  cells = sheet.body.lines()[1].split(',').list()
+  day = coordinator.get("/stations/{code}/days/{date}")
+  expect day.text_at("total.status") == cells[8] and day.json_at("total.complete_hours") == cells[9]
+  cells[4..].join(",")
+}
+
+// Returns the first letter of each hour's status, and checks the hourly sheet against the JSON.
+pub fn hour_statuses(coordinator: TestClient, code: Str, date: Str) -> Text {
+  sheet = coordinator.get("/exports/hourly.csv?station={code}&from={date}&to={date}")
+  day = coordinator.get("/stations/{code}/days/{date}")
+  var letters = ""
+  for hour, row in sheet.body.lines()[1..] {
+    status = day.text_at("hours.{hour}.status")
+    complete_hours = day.int_at("hours.{hour}.complete_hours")
+    expect complete_hours == if status == "complete" { 1 } else { 0 }
+    expect row.ends_with(",{status},{complete_hours}")
+    letters.add(status.first_bytes(1))
+  }
+
+  letters
+}
+
 data DailyRow is csv.Csv { station: Text, date: Text, tips: Int }
 
 // Returns the station, the date and the number of tips on each row of a daily sheet.

@@ -7,6 +7,7 @@ import zone as zones { Zone }
 import server/http { Request, Response, SignedIn }
 import server/sheets
 import server/verbs { Verbs }
+import ./coverage { Quality, Status }
 import ./sheet_rows { Sheet }
 import ./state { State, database }
 import ./station { Code }
@@ -24,21 +25,31 @@ pub fn add_routes(edit router: http.Router<Text>) {
 }
 
 // A total as it's shown, in the station's local time.
-data Period is Json { start: Text, end: Text, tips: Int, tenths_mm: Int, ended: Bool }
+data Figure is Json {
+  start: Text,
+  end: Text,
+  tips: Int,
+  tenths_mm: Int,
+  ended: Bool,
+  status: Status,
+  complete_hours: Int,
+}
 
-fn period_of(zone: Zone, total: Total, now: Moment) -> Period {
+fn figure_of(zone: Zone, total: Total, quality: Quality, now: Moment) -> Figure {
   // The offset tells apart the two hours that the clocks repeat.
   pattern = "%FT%T%:z"
-  Period {
+  Figure {
     start: zone.format(pattern, total.start),
     end: zone.format(pattern, total.end),
     tips: total.tips,
     tenths_mm: total.tenths_mm,
     ended: total.end <= now,
+    status: quality.status,
+    complete_hours: quality.complete_hours,
   }
 }
 
-data DayReport is Json { station: Text, date: Date, total: Period, hours: List<Period> }
+data DayReport is Json { station: Text, date: Date, total: Figure, hours: List<Figure> }
 
 fn show_day(_: SignedIn<Text>, request: Request, code: Code, date: Date) -> DayReport {
   now = Clock.now()
@@ -50,8 +61,10 @@ fn show_day(_: SignedIn<Text>, request: Request, code: Code, date: Date) -> DayR
 
     zone = found.zone()
     rain = tips.totals_for(state, code, found.bucket, tips.regular_day(code, zone, date), now)
-    hours = rain.hours.map(total => period_of(zone, total, now))
-    DayReport { station: code, date, total: period_of(zone, rain.whole, now), hours }
+    totals = [rain.whole] + rain.hours
+    qualities = coverage.qualities(state, code, totals, now)
+    figures = List.filled_by(totals.size, i => figure_of(zone, totals[i], qualities[i], now))
+    DayReport { station: code, date, total: figures[0], hours: figures[1..] }
   })
 }
 
@@ -82,19 +95,41 @@ fn sheet_of(state: State, kind: Sheet, wanted: Wanted, now: Moment) -> csv.Write
 
   // No cell has free text, so none can run as a spreadsheet's formula.
   var sheet = csv.Writer.for_programs(',')
-  sheet.write_row(["station", "date", "start", "end", "hours", "tips", "tenths_mm", "ended"])
+  sheet.write_row([
+    "station", "date", "start", "end", "hours", "tips", "tenths_mm", "ended", "status",
+    "complete_hours",
+  ])
   for part in parts {
     zone = part.span.station.zone()
-    for row in part.rows {
-      sheet.write_row(cells_of(part.span.code, zone, row.date, row.total, now))
+    qualities = coverage.qualities(state, part.span.code, part.rows.map(row => row.total), now)
+    for i, row in part.rows {
+      sheet.write_row(cells_of(part.span.code, zone, row, qualities[i], now))
     }
   }
 
   sheet
 }
 
-fn cells_of(code: Str, zone: Zone, date: Date, total: Total, now: Moment) -> List<Text> {
-  Period { start, end, tips: tip_count, tenths_mm, ended } = period_of(zone, total, now)
-  hours = (total.end - total.start) / 1h
-  [code, "{date}", start, end, "{hours}", "{tip_count}", "{tenths_mm}", "{ended}"]
+fn cells_of(
+  code: Str,
+  zone: Zone,
+  row: sheet_rows.Row,
+  quality: Quality,
+  now: Moment,
+) -> List<Text> {
+  Figure { start, end, tips: tip_count, tenths_mm, ended, status, complete_hours } =
+    figure_of(zone, row.total, quality, now)
+  hours = (row.total.end - row.total.start) / 1h
+  [
+    code,
+    "{row.date}",
+    start,
+    end,
+    "{hours}",
+    "{tip_count}",
+    "{tenths_mm}",
+    "{ended}",
+    status.name,
+    "{complete_hours}",
+  ]
 }

@@ -2,7 +2,7 @@ import server/scenarios { anonymous, move_clock }
 import ./network { add_station, log_in, post_tips, set_up_station, with_server }
 import ./station { Station }
 
-const header = "station,date,start,end,hours,tips,tenths_mm,ended"
+const header = "station,date,start,end,hours,tips,tenths_mm,ended,status,complete_hours"
 
 test "the daily sheet has each day's length and total, and dry days too" with scenarios {
   with_server(() => {
@@ -14,9 +14,9 @@ test "the daily sheet has each day's length and total, and dry days too" with sc
     expect sheet.header("content-disposition").contains("kew-daily-2026-03-28-to-2026-03-30.csv")
     expect sheet.body.lines() == [
       header,
-      "kew,2026-03-28,2026-03-27T09:00:00+00:00,2026-03-28T09:00:00+00:00,24,1,2,true",
-      "kew,2026-03-29,2026-03-28T09:00:00+00:00,2026-03-29T09:00:00+01:00,23,2,4,true",
-      "kew,2026-03-30,2026-03-29T09:00:00+01:00,2026-03-30T09:00:00+01:00,24,0,0,true",
+      "kew,2026-03-28,2026-03-27T09:00:00+00:00,2026-03-28T09:00:00+00:00,24,1,2,true,partial,0",
+      "kew,2026-03-29,2026-03-28T09:00:00+00:00,2026-03-29T09:00:00+01:00,23,2,4,true,partial,0",
+      "kew,2026-03-30,2026-03-29T09:00:00+01:00,2026-03-30T09:00:00+01:00,24,0,0,true,missing,0",
     ]
   })
 }
@@ -30,9 +30,9 @@ test "the hourly sheet has a row for each time that the clocks show an hour" wit
     lines = sheet.body.lines()
     expect lines.size == 26 and lines[0] == header
     expect lines[17]
-      == "kew,2026-10-25,2026-10-25T01:00:00+01:00,2026-10-25T01:00:00+00:00,1,1,5,true"
+      == "kew,2026-10-25,2026-10-25T01:00:00+01:00,2026-10-25T01:00:00+00:00,1,1,5,true,partial,0"
     expect lines[18]
-      == "kew,2026-10-25,2026-10-25T01:00:00+00:00,2026-10-25T02:00:00+00:00,1,2,10,true"
+      == "kew,2026-10-25,2026-10-25T01:00:00+00:00,2026-10-25T02:00:00+00:00,1,2,10,true,partial,0"
   })
 }
 
@@ -43,10 +43,10 @@ test "the network's sheet runs from each station's first day to the one under wa
     _ = set_up_station(admin, "boston", "America/New_York", first_date: none)
     expect admin.get("/exports/daily.csv?station=&from=0000-01-01&to=9999-12-31").body.lines() == [
       header,
-      "boston,2027-03-01,2027-02-28T09:00:00-05:00,2027-03-01T09:00:00-05:00,24,0,0,false",
-      "kew,2027-02-28,2027-02-27T09:00:00+00:00,2027-02-28T09:00:00+00:00,24,0,0,true",
-      "kew,2027-03-01,2027-02-28T09:00:00+00:00,2027-03-01T09:00:00+00:00,24,1,2,true",
-      "kew,2027-03-02,2027-03-01T09:00:00+00:00,2027-03-02T09:00:00+00:00,24,0,0,false",
+      "boston,2027-03-01,2027-02-28T09:00:00-05:00,2027-03-01T09:00:00-05:00,24,0,0,false,missing,0",
+      "kew,2027-02-28,2027-02-27T09:00:00+00:00,2027-02-28T09:00:00+00:00,24,0,0,true,missing,0",
+      "kew,2027-03-01,2027-02-28T09:00:00+00:00,2027-03-01T09:00:00+00:00,24,1,2,true,partial,0",
+      "kew,2027-03-02,2027-03-01T09:00:00+00:00,2027-03-02T09:00:00+00:00,24,0,0,false,missing,0",
     ]
   })
 }
@@ -61,7 +61,8 @@ test "a day's JSON says which of its hours have ended, as the hourly sheet does"
     expect day.json_at("total.ended") == "false"
     for hour in 0..24 {
       ended = "{hour < 2}"
-      expect day.json_at("hours.{hour}.ended") == ended and rows[hour].ends_with(ended)
+      expect day.json_at("hours.{hour}.ended") == ended
+        and rows[hour].ends_with("{ended},missing,0")
     }
   })
 }

@@ -1,0 +1,55 @@
+// Which of a station's time is covered, and so whether a total is all the rain that fell.
+import json { Json }
+import ./period { Period, Stretches }
+import ./periods
+import ./state { State }
+import ./totals { Total }
+
+pub type Status = complete | partial | missing
+pub Status is Json
+
+// How far the total of an hour or a day can be relied on.
+pub data Quality { status: Status, complete_hours: Int }
+
+data Coverage { reported: Stretches }
+
+// What's returned is only right for the time in `window`.
+fn load(state: State, code: Str, window: Period) -> Coverage {
+  var reported = Stretches()
+  for stretch in periods.meeting(state, code, window) { reported.add(stretch) }
+  Coverage { reported }
+}
+
+fn Coverage.has_all(self, period: Period) -> Bool { @reported.has_all(period) }
+
+fn Coverage.has_any(self, period: Period) -> Bool { @reported.has_any(period) }
+
+fn Coverage.is_complete(self, period: Period, now: Moment) -> Bool {
+  period.to <= now and @has_all(period)
+}
+
+fn Coverage.quality_of(self, total: Total, now: Moment) -> Quality {
+  period = Period { from: total.start, to: total.end }
+  hours = (total.end - total.start) / 1h
+  if @is_complete(period, now) { return Quality { status: :complete, complete_hours: hours } }
+  if not @has_any(period) {
+    return Quality { status: if total.tips == 0 { :missing } else { :partial }, complete_hours: 0 }
+  }
+
+  var complete_hours = 0
+  for hour in 0..hours {
+    from = total.start + 1h * hour
+    if @is_complete(Period { from, to: from + 1h }, now) { complete_hours += 1 }
+  }
+
+  Quality { status: :partial, complete_hours }
+}
+
+// Returns the quality of each of a station's totals. They're passed together so that a long sheet
+// reads the station's periods only once.
+pub fn qualities(state: State, code: Str, totals: [Total], now: Moment) -> List<Quality> {
+  from = totals.map(total => total.start).min() else return []
+  to = totals.map(total => total.end).max() else return []
+  coverage = load(state, code, Period { from, to })
+  totals.map(total => coverage.quality_of(total, now))
+}
