@@ -1,5 +1,6 @@
 // Which of a station's time is covered, and so whether a total is all the rain that fell.
 import json { Json }
+import ./outages
 import ./period { Period, Stretches }
 import ./periods
 import ./state { State }
@@ -11,18 +12,29 @@ pub Status is Json
 // How far the total of an hour or a day can be relied on.
 pub data Quality { status: Status, complete_hours: Int }
 
-data Coverage { reported: Stretches }
+// A moment is covered if it's reported and not faulty.
+data Coverage { reported: Stretches, faulty: Stretches }
 
 // What's returned is only right for the time in `window`.
 fn load(state: State, code: Str, window: Period) -> Coverage {
-  var reported = Stretches()
+  var reported = Stretches(), faulty = Stretches()
   for stretch in periods.meeting(state, code, window) { reported.add(stretch) }
-  Coverage { reported }
+  for outage in outages.periods_of(state, code) {
+    if outage.overlap(window) is not none { faulty.add(outage) }
+  }
+
+  Coverage { reported, faulty }
 }
 
-fn Coverage.has_all(self, period: Period) -> Bool { @reported.has_all(period) }
+fn Coverage.has_all(self, period: Period) -> Bool {
+  @reported.has_all(period) and not @faulty.has_any(period)
+}
 
-fn Coverage.has_any(self, period: Period) -> Bool { @reported.has_any(period) }
+fn Coverage.has_any(self, period: Period) -> Bool {
+  @reported.overlapping(period).any(stretch => {
+    stretch.overlap(period) is some(both) and not @faulty.has_all(both)
+  })
+}
 
 fn Coverage.is_complete(self, period: Period, now: Moment) -> Bool {
   period.to <= now and @has_all(period)
@@ -46,7 +58,7 @@ fn Coverage.quality_of(self, total: Total, now: Moment) -> Quality {
 }
 
 // Returns the quality of each of a station's totals. They're passed together so that a long sheet
-// reads the station's periods only once.
+// reads the station's periods and outages only once.
 pub fn qualities(state: State, code: Str, totals: [Total], now: Moment) -> List<Quality> {
   from = totals.map(total => total.start).min() else return []
   to = totals.map(total => total.end).max() else return []

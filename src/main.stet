@@ -1,8 +1,9 @@
 // A server that turns rain gauges' tips into hourly and observation-day totals.
 //
 // days.stet and totals.stet have the arithmetic, tips.stet joins them to the store,
-// first_dates.stet sets where a record starts, sheet_rows.stet lays out the exports, and state.stet
-// has the data and its rules. NOTES.md lists what must always hold.
+// first_dates.stet sets where a record starts, coverage.stet gives each total a status from
+// periods.stet and outages.stet, sheet_rows.stet lays out the exports, and state.stet has the data
+// and its rules. NOTES.md lists what must always hold.
 
 import cores
 import settings
@@ -19,6 +20,7 @@ import ./first_dates
 import ./keys
 import ./live
 import ./loggers
+import ./outages
 import ./refusals
 import ./reports
 import ./state { database }
@@ -28,6 +30,7 @@ fn add_routes(edit router: http.Router<Text>) {
   accounts.add_routes(edit router)
   stations.add_routes(edit router)
   keys.add_routes(edit router)
+  outages.add_routes(edit router)
   loggers.add_routes(edit router)
   reports.add_routes(edit router)
   live.add_routes(edit router)

@@ -6,8 +6,8 @@ import server/request_search
 import server/scenarios { anonymous }
 import server/two_worlds
 import ./network {
-  add_coordinator, add_station, log_in, logger_for, move_first_date, pair, post_period, post_tips,
-  set_up_station, whole_day, upload_files, with_server,
+  add_coordinator, add_station, log_in, logger_for, mark_outage, move_first_date, pair, post_period,
+  post_tips, set_up_station, whole_day, upload_files, with_server,
 }
 
 // What the server keeps apart is stations. Coordinators look after all of them.
@@ -20,6 +20,7 @@ fn set_up(name: Str) -> Customer {
   _ = upload_files(logger, ["2027-02-01T12:05:00Z\n"])
   _ = post_period(logger, pair("2027-02-01T09:00:00Z", "2027-02-01T13:00:00Z"))
   _ = upload_files(logger, [""], whole_day("2027-02-03"))
+  _ = mark_outage(coordinator, name, "2027-02-01T11:00:00Z", "2027-02-01T12:30:00Z")
   _ = coordinator.get("/stations/{name}/days/2027-02-02")
   _ = move_first_date(coordinator, name, "2027-01-01")
   _ = add_station(coordinator, "{name}-spare")

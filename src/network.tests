@@ -68,6 +68,17 @@ pub fn pair(from: Str, to: Str) -> List<(Text, Text)> { [("from", from), ("to", 
 
 pub fn whole_day(date: Str) -> List<(Text, Text)> { [("date", date)] }
 
+pub fn mark_outage(
+  coordinator: TestClient,
+  code: Str,
+  from: Str,
+  to: Str,
+  reason: Str = "funnel blocked",
+) -> Reply {
+  outage = json.object().put("from", from).put("to", to).put("reason", reason)
+  coordinator.post("/stations/{code}/outages", outage.finish())
+}
+
 pub fn tenths_on(coordinator: TestClient, code: Str, date: Str) -> Int {
   coordinator.get("/stations/{code}/days/{date}").int_at("total.tenths_mm")
 }

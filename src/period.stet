@@ -15,6 +15,12 @@ pub fn Period.between(from: Moment, to: Moment) -> Period {
 
 pub fn Period.has(self, moment: Moment) -> Bool { @from <= moment < @to }
 
+// Returns the time that's in both, if there is any.
+pub fn Period.overlap(self, other: Period) -> Period? {
+  (from, to) = (max(@from, other.from), min(@to, other.to))
+  if from < to { Period { from, to } } else { none }
+}
+
 // The time that's in any of some periods. Those that meet or overlap are joined in one stretch.
 pub type Stretches { list: List<Period> = [] }
 

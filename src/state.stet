@@ -7,6 +7,7 @@ import server/api_keys
 import server/saved_state { Tx }
 import server/store
 import ./days { Day }
+import ./period { Period }
 import ./station { Station }
 
 // A tip is nothing but its key, so a gauge can't have two with the same timestamp.
@@ -15,12 +16,19 @@ pub data Tip {}
 // Time that a logger has reported with no gap, from the moment in its key until just before `to`.
 pub data Stretch { to: Moment }
 
+pub type Reason = Text where 1 <= it.size <= 200
+
+// `marked_by` is a name and not an id, so that it still says who once that coordinator has left.
+pub data Outage { period: Period, reason: Reason, marked_by: Text }
+
 pub type State {
   pub stations: store.Table<Text, Station> = store.Table(),                  // by code
   pub tips: store.Table<(Text, Moment), Tip, store.OnDisk> = store.Table(),  // by code and time
 
   // By code and start. A station's stretches never meet, since its periods are joined as they come.
   pub stretches: store.Table<(Text, Moment), Stretch, store.OnDisk> = store.Table(),
+
+  pub outages: store.Table<(Text, Text), Outage, store.OnDisk> = store.Table(),  // by code and id
 
   // Rises with each change to a table, which is how live pages hear of one.
   pub revision: Int = 0,
@@ -103,12 +111,13 @@ pub State is saved_state.Stored {
     is_same = after.stations.all_changes(before.stations, (_, _, _) => false)
       and after.tips.all_changes(before.tips, (_, _, _) => false)
       and after.stretches.all_changes(before.stretches, (_, _, _) => false)
+      and after.outages.all_changes(before.outages, (_, _, _) => false)
     if not is_same { after.revision += 1 }
   }
 
   fn rules(before: State, after: State, edit tx: Tx) {
     // A new table won't compile until it's listed here.
-    State { stations, tips, stretches, revision: _ } = after
+    State { stations, tips, stretches, outages, revision: _ } = after
 
     gauges_are_fixed = stations.all_changes(before.stations, (_, was, now) => match (was, now) {
       (some(a), some(b)) => a.bucket == b.bucket and a.zone_name == b.zone_name
@@ -141,13 +150,18 @@ pub State is saved_state.Stored {
 
     nothing_is_left = stations.all_changes(
       before.stations,
-      (code, _, now) => now is not none or stretches.count_under(code) == 0,
+      (code, _, now) => now is not none
+        or (stretches.count_under(code) == 0 and outages.count_under(code) == 0),
     )
     tx.guard_rule("a removed station leaves nothing for the next with its code", nothing_is_left)
 
     dates_are_safe = not tx.caller_id.starts_with("key:")
       or stations.all_changes(before.stations, (_, was, now) => was?.first_date == now?.first_date)
     tx.guard_rule("no logger moves a first date", dates_are_safe)
+
+    outages_are_safe = not tx.caller_id.starts_with("key:")
+      or outages.all_changes(before.outages, (_, _, _) => false)
+    tx.guard_rule("no logger marks or withdraws an outage", outages_are_safe)
 
     // These are proved and never run, since they would load a zone for each tip of an upload.
     if not tx.skips_proof {

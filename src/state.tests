@@ -3,14 +3,22 @@
 
 const kew = Station { name: "Kew", zone_name: "Europe/London", bucket: 2, added_at: Moment.epoch() }
 
-// Returns the rule that refuses this edit of a State that has "kew" and one tip, and "wick" and
-// one stretch, or "" if none does.
+const outage = Outage {
+  period: Period { from: Moment.epoch(), to: Moment.epoch() + 1h },
+  reason: "frozen",
+  marked_by: "ann",
+}
+
+// Returns the rule that refuses this edit of a State that has "kew" and one tip, "wick" and one
+// stretch, and "yell" and one outage, or "" if none does.
 fn broken_rule(caller: Str = "ann", make_edit: fn(edit State)) -> Text {
   var before = State {}
   before.stations.put("kew", kew)
   before.tips.put(("kew", Moment.epoch()), Tip {})
   before.stations.put("wick", kew)
   before.stretches.put(("wick", Moment.epoch()), Stretch { to: Moment.epoch() + 1h })
+  before.stations.put("yell", kew)
+  before.outages.put(("yell", "1"), outage)
   var after = copy before, tx = saved_state.fake_tx(caller, Moment.epoch())
   make_edit(edit after)
   saved_state.run_rules(before, after, edit tx)
@@ -61,10 +69,20 @@ test "only a station's own logger changes its periods" {
 }
 
 test "a removed station leaves nothing for the next with its code" {
-  expect broken_rule(state => state.stations.remove("wick"))
-    == "a removed station leaves nothing for the next with its code"
+  for code in ["wick", "yell"] {
+    expect broken_rule(state => state.stations.remove(code))
+      == "a removed station leaves nothing for the next with its code"
+  }
+
   expect broken_rule(state => {
     state.stations.remove("wick")
     state.stretches.remove(("wick", Moment.epoch()))
   }) == ""
+}
+
+test "no logger marks or withdraws an outage" {
+  rule = "no logger marks or withdraws an outage"
+  expect broken_rule(state => state.outages.put(("kew", "2"), outage)) == ""
+  expect broken_rule("key:1", state => state.outages.put(("kew", "2"), outage)) == rule
+  expect broken_rule("key:1", state => state.outages.remove(("yell", "1"))) == rule
 }

@@ -8,6 +8,7 @@ import server/http { Created, Reply, Request, Response, SignedIn }
 import server/verbs { Verbs }
 import ./days
 import ./first_dates
+import ./outages
 import ./periods
 import ./state { database }
 import ./station { Bucket, Code, Name, Station }
@@ -95,6 +96,7 @@ fn remove(caller: SignedIn<Text>, request: Request, code: Code) -> Response {
     if state.tips.count_under(code) > 0 { fail error.conflict("it has tips", code: "has_tips") }
     state.stations.remove(code)
     periods.remove_all(edit state, code)
+    outages.remove_all(edit state, code)
 
     // Otherwise they'd work for the next station that has this code.
     api_keys.revoke_team_keys(edit tx, code)
