@@ -4,6 +4,7 @@ import ./outages
 import ./period { Period, Stretches }
 import ./periods
 import ./state { State }
+import ./station { Station }
 import ./totals { Total }
 
 pub type Status = complete | partial | missing
@@ -64,4 +65,42 @@ pub fn qualities(state: State, code: Str, totals: [Total], now: Moment) -> List<
   to = totals.map(total => total.end).max() else return []
   coverage = load(state, code, Period { from, to })
   totals.map(total => coverage.quality_of(total, now))
+}
+
+// How a station stands at one moment, for the storm page alone.
+pub type Standing {
+  pub readonly reported_to: Moment?,
+  pub readonly is_silent: Bool,
+  pub readonly is_out_of_order: Bool,
+  coverage: Coverage,
+  now: Moment,
+}
+
+const max_silence = 30m
+
+// The page goes back to the start of the day before, and two days last 50 hours at most.
+const page_reach = 50h
+
+pub fn standing_of(state: State, code: Str, station: Station, now: Moment) -> Standing {
+  instant = Period { from: now, to: now + 1us }
+  var coverage = load(state, code, Period { from: now - page_reach, to: instant.to })
+  reported_to = periods.reported_to(state, code, station)
+  var is_silent = true
+  if reported_to is some(end) and now - end <= max_silence {
+    is_silent = false
+
+    // Otherwise the hour under way would always be in doubt, between one report and the next.
+    if end < now { coverage.reported.add(Period { from: end, to: now }) }
+  }
+
+  is_out_of_order = coverage.faulty.has_any(instant)
+  Standing { reported_to, is_silent, is_out_of_order, coverage, now }
+}
+
+// Whether any of the total's time so far isn't covered.
+pub fn Standing.doubts(self, total: Total) -> Bool {
+  require @now - page_reach <= total.start
+
+  to = min(total.end, @now)
+  total.start < to and not @coverage.has_all(Period { from: total.start, to })
 }

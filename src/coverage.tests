@@ -1,9 +1,11 @@
 import tasks
+import time
 import server/scenarios { Reply, TestClient, move_clock, power_loss, start }
 import ./network {
   day_ending, hour_statuses, log_in, pair, post_period, post_tips, set_up_station, upload_files,
   whole_day, with_server,
 }
+import ./state { Outage }
 
 test "a dry day is told from one with no data, and a late tip still counts" with scenarios {
   with_server(() => {
@@ -84,4 +86,18 @@ test "whatever fails, tips and their period are saved together, and kept once ac
       expect saved == ("complete", 1) or (saved == ("missing", 0) and reply.end is not :status(200))
     }
   })
+}
+
+test "a logger is silent after more than 30 minutes, and an outage includes only its start" {
+  first_date = time.date(Moment.epoch())
+  kew = Station { name: "Kew", zone_name: "UTC", bucket: 1, added_at: Moment.epoch(), first_date }
+  period = Period { from: Moment.epoch(), to: Moment.epoch() + 1h }
+  var state = State {}
+  periods.record(edit state, "kew", period)
+  state.outages.put(("kew", "1"), Outage { period, reason: "frozen", marked_by: "ann" })
+  expect not standing_of(state, "kew", kew, period.to + 30m).is_silent
+  expect standing_of(state, "kew", kew, period.to + 30m + 1us).is_silent
+  edges = [period.from - 1us, period.from, period.to - 1us, period.to]
+  expect edges.map(now => standing_of(state, "kew", kew, now).is_out_of_order)
+    == [false, true, true, false]
 }

@@ -28,6 +28,9 @@ fn show_page(_: SignedIn<Text>, request: Request) -> Response {
       <form method="post" action="/sign-out"><button>Sign out</button></form>
       </header>
       <p>Rain is in millimetres, and times are each station's own.</p>
+      <p>A question mark means that some of a figure's time so far wasn't reported or was in an outage,
+      so the figure may be wrong. A logger that has reported to within the last 30 minutes is taken to
+      be up to date.</p>
       <p id="offline" role="alert" hidden>The connection is lost, so this may be out of date.</p>
       <div id="storm">{current_table(request)}</div>
       <h2>Download totals</h2>
@@ -47,11 +50,12 @@ fn show_table(_: SignedIn<Text>, request: Request) -> Response {
   page.html(200, current_table(request))
 }
 
-// The table also changes with no new tip, when a station's hour ends. In every zone, that's on one
-// of UTC's quarter hours.
+// The table also changes with nothing saved: when an hour ends, a logger falls silent, or an outage
+// begins or ends. Finding those moments would take a read of every station, so pages are just told
+// twice a minute.
 fn watch(caller: SignedIn<Text>, edit out: http.Stream, request: Request) {
   updates.notify_on_change(request, caller.id, edit out, () => {
-    some((database.state().revision, Clock.now().round_down(15m)))
+    some((database.state().revision, Clock.now().round_down(30s)))
   })
 }
 

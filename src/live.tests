@@ -1,6 +1,7 @@
-import server/scenarios { OpenStream, anonymous, move_clock }
+import server/scenarios { OpenStream, TestClient, anonymous, checkpoint, move_clock }
 import ./network {
-  add_station, log_in, move_first_date, post_tips, rows_in, set_up_station, with_server,
+  add_station, log_in, mark_outage, move_first_date, pair, post_period, post_tips, rows_in,
+  set_up_station, with_server,
 }
 
 test "the page shows each station's hours and days, with the wettest first" with scenarios {
@@ -23,9 +24,9 @@ test "the page shows each station's hours and days, with the wettest first" with
 
     // This hour, the last hour, the day so far and the day before.
     expect rows_in(admin.get("/").body) == [
-      "Gauge at paris paris 2027-03-02 0.5 1.0 1.5 0.0 2027-03-01 10:00 CET",
-      "Gauge at kew kew 2027-03-02 0.2 0.4 0.2 0.6 2027-03-01 09:00 GMT",
-      "Gauge at alice alice 2027-03-02 0.0 0.0 0.0 0.0 –",
+      "Gauge at paris paris 2027-03-02 0.5? 1.0? 1.5? 0.0? 2027-03-01 10:00 CET – silent",
+      "Gauge at kew kew 2027-03-02 0.2? 0.4? 0.2? 0.6? 2027-03-01 09:00 GMT – silent",
+      "Gauge at alice alice 2027-03-02 0.0? 0.0? 0.0? 0.0? – – silent",
     ]
   })
 }
@@ -34,15 +35,17 @@ test "a day or an hour before the record has a dash, and isn't shown as dry" wit
   with_server(() => {
     admin = log_in("admin")
     _ = add_station(admin, "kew", first_date: none)
-    expect rows_in(admin.get("/").body) == ["Gauge at kew kew 2027-03-02 0.0 – 0.0 – –"]
+    expect rows_in(admin.get("/").body) == ["Gauge at kew kew 2027-03-02 0.0? – 0.0? – – – silent"]
     move_clock(1h)
-    expect rows_in(admin.get("/").body) == ["Gauge at kew kew 2027-03-02 0.0 0.0 0.0 – –"]
+    expect rows_in(admin.get("/").body)
+      == ["Gauge at kew kew 2027-03-02 0.0? 0.0? 0.0? – – – silent"]
     _ = move_first_date(admin, "kew", "2027-03-01")
-    expect rows_in(admin.get("/").body) == ["Gauge at kew kew 2027-03-02 0.0 0.0 0.0 0.0 –"]
+    expect rows_in(admin.get("/").body)
+      == ["Gauge at kew kew 2027-03-02 0.0? 0.0? 0.0? 0.0? – – silent"]
 
     // If the server's clock is set back, even the day under way can be before the record.
     move_clock(-48h)
-    expect rows_in(admin.get("/").body) == ["Gauge at kew kew – – – – – –"]
+    expect rows_in(admin.get("/").body) == ["Gauge at kew kew – – – – – – – silent"]
   })
 }
 
@@ -81,7 +84,7 @@ test "an open page hears of each new tip, station and hour, and not of a duplica
     _ = post_tips(logger, ["2027-03-01T09:00:00Z"])
     expect is_told(events)
     expect rows_in(admin.get("/live/table").body)
-      == ["Gauge at kew kew 2027-03-02 0.2 0.0 0.2 0.0 2027-03-01 09:00 UTC"]
+      == ["Gauge at kew kew 2027-03-02 0.2? 0.0? 0.2? 0.0? 2027-03-01 09:00 UTC – silent"]
 
     _ = post_tips(logger, ["2027-03-01T09:00:00Z"])
     expect not is_told(events)
@@ -90,7 +93,7 @@ test "an open page hears of each new tip, station and hour, and not of a duplica
 
     move_clock(1h)
     expect is_told(events)
-    expect rows_in(admin.get("/live/table").body)[0].contains("2027-03-02 0.0 0.2 0.2 0.0")
+    expect rows_in(admin.get("/live/table").body)[0].contains("2027-03-02 0.0? 0.2? 0.2? 0.0?")
   })
 }
 
@@ -105,7 +108,7 @@ test "an open page hears of a move, and a tip that's left outside the record isn
       _ = move_first_date(admin, "kew", date)
       expect is_told(events)
       expect rows_in(admin.get("/live/table").body)
-        == ["Gauge at kew kew 2027-03-02 0.0 0.0 0.0 0.0 {last_tip}"]
+        == ["Gauge at kew kew 2027-03-02 0.0? 0.0? 0.0? 0.0? {last_tip} – silent"]
     }
   })
 }
@@ -118,5 +121,99 @@ test "a page hears nothing more once its coordinator has signed out" with scenar
     _ = events.wait_for_close(1m)
     expect admin.stream("/live/events").response.status() == 401
     expect admin.get("/live/table").status() == 401
+  })
+}
+
+// What follows the date in the first station's row.
+fn figures(coordinator: TestClient) -> Text {
+  rows_in(coordinator.get("/live/table").body)[0].cut_text("2027-03-02 ").1 else panic("no date")
+}
+
+test "a figure is marked if any of its own time so far isn't covered" with scenarios {
+  with_server(() => {
+    move_clock(90m)
+    admin = log_in("admin")
+    logger = set_up_station(admin, "kew")
+    expect admin.get("/").contains("A question mark means")
+
+    // A logger that isn't silent is only trusted from its latest end.
+    _ = post_period(logger, pair("2027-03-01T10:10:00Z", "2027-03-01T10:20:00Z"))
+    for (from, to, expected) in [
+      ("2027-03-01T10:00:00.000001Z", "2027-03-01T10:10:00Z", "0.0? 0.0? 0.0? 0.0?"),
+      ("2027-03-01T10:00:00Z", "2027-03-01T10:10:00Z", "0.0 0.0? 0.0? 0.0?"),
+      ("2027-02-28T09:00:00.000001Z", "2027-03-01T10:00:00Z", "0.0 0.0 0.0 0.0?"),
+      ("2027-02-28T09:00:00Z", "2027-02-28T10:00:00Z", "0.0 0.0 0.0 0.0"),
+    ] {
+      _ = post_period(logger, pair(from, to))
+      expect figures(admin) == "{expected} – 2027-03-01 10:20 UTC"
+    }
+
+    // An outage that's still to come marks nothing, and one that's over only marks its own time.
+    _ = mark_outage(admin, "kew", "2027-03-01T10:31:00Z", "2027-03-01T11:00:00Z")
+    _ = mark_outage(admin, "kew", "2027-03-01T09:59:00Z", "2027-03-01T10:00:00Z")
+    expect figures(admin) == "0.0 0.0? 0.0? 0.0 – 2027-03-01 10:20 UTC"
+    _ = mark_outage(admin, "kew", "2027-03-01T10:25:00Z", "2027-03-01T10:26:00Z")
+    expect figures(admin) == "0.0? 0.0? 0.0? 0.0 – 2027-03-01 10:20 UTC"
+  })
+}
+
+test "a station is reported to its latest end in local time, if that's in its record"
+    with scenarios {
+  with_server(() => {
+    admin = log_in("admin")
+    logger = set_up_station(admin, "paris", "Europe/Paris")
+    _ = post_period(logger, pair("2027-02-01T07:00:00Z", "2027-02-01T08:00:00Z"))
+    _ = post_period(logger, pair("2027-01-01T07:00:00Z", "2027-01-01T08:00:00Z"))
+    expect figures(admin).ends_with("? – 2027-02-01 09:00 CET silent")
+
+    // The period ends just as this record starts.
+    _ = move_first_date(admin, "paris", "2027-02-02")
+    expect figures(admin).ends_with("? – – silent")
+    _ = post_period(logger, pair("2027-02-01T08:00:00Z", "2027-02-01T08:00:00.000001Z"))
+    expect figures(admin).ends_with("? – 2027-02-01 09:00 CET silent")
+    _ = post_period(logger, pair("2027-02-28T08:00:00Z", "2027-03-01T09:10:00Z"))
+    expect figures(admin) == "0.0 0.0 0.0 0.0 – 2027-03-01 10:10 CET"
+  })
+}
+
+test "an open page hears of each new period and outage, and not of a repeat" with scenarios {
+  with_server(() => {
+    admin = log_in("admin")
+    logger = set_up_station(admin, "kew")
+    events = admin.stream("/live/events")
+    expect is_told(events) and not is_told(events)
+    for is_new in [true, false] {
+      _ = post_period(logger, pair("2027-03-01T08:00:00Z", "2027-03-01T09:00:00Z"))
+      expect is_told(events) == is_new
+    }
+
+    outage = mark_outage(admin, "kew", "2027-03-01T08:00:00Z", "2027-03-01T10:00:00Z")
+    expect is_told(events)
+    _ = admin.delete("/stations/kew/outages/{outage.text_at("id")}")
+    expect is_told(events)
+  })
+}
+
+test "an open page hears within a minute of a silence, and of an outage's start and end"
+    with scenarios {
+  with_server(() => {
+    admin = log_in("admin")
+    _ = post_period(
+      set_up_station(admin, "kew"),
+      pair("2027-02-28T09:00:00Z", "2027-03-01T08:32:01Z"),
+    )
+    _ = mark_outage(admin, "kew", "2027-03-01T09:04:01Z", "2027-03-01T09:06:01Z")
+    events = admin.stream("/live/events")
+    var shown = "08:32 UTC"
+    for (minute, ending) in [(2, "UTC silent"), (4, "UTC silent out of order"), (6, "UTC silent")] {
+      // This reads up to just before the change, and then to 40 seconds after it.
+      nine_am = Moment.from_ms(checkpoint().at).round_down(1h)
+      _ = events.read_for(nine_am + 1m * minute + 900ms - Moment.from_ms(checkpoint().at))
+      expect figures(admin).ends_with(shown)
+      _ = events.read_for(1s)
+      expect events.read_for(39s).any(event => event.contains("changed"))
+      expect figures(admin).ends_with(ending)
+      shown = ending
+    }
   })
 }

@@ -90,6 +90,13 @@ pub fn meeting(state: State, code: Str, period: Period) -> List<Period> {
     .filter(stretch => period.from <= stretch.to)
 }
 
+// Returns the latest end of the station's periods, or none if that doesn't reach into its record.
+pub fn reported_to(state: State, code: Str, station: Station) -> Moment? {
+  last = try state.stretches.all().under(code).reversed().limit(1).values().first()
+  date = try days.date_at(station.zone(), last.to - 1us)
+  if date < station.record_start() { none } else { last.to }
+}
+
 pub fn remove_all(edit state: State, code: Str) {
   for key in state.stretches.all().under(code).keys() { state.stretches.remove(key) }
 }

@@ -1,11 +1,12 @@
 // The table of every station's rain right now, which the live page shows.
 import markup
 import zone as zones { Zone }
+import ./coverage { Standing }
 import ./days { Day }
 import ./state { State }
 import ./station { Station }
 import ./tips
-import ./totals { DayTotals }
+import ./totals { DayTotals, Total }
 
 // A day is none if it's before the record, or doesn't last 23, 24 or 25 hours.
 data Reading {
@@ -57,13 +58,13 @@ fn recorded_day(station: Station, zone: Zone, moment: Moment, now: Moment) -> Da
 }
 
 // The rain in the clock hour that has `moment`, which may be on either side of 9 a.m.
-fn Reading.hour_at(self, moment: Moment) -> Int? {
-  tenths_in_hour(@today, moment) else tenths_in_hour(@yesterday, moment)
+fn Reading.hour_at(self, moment: Moment) -> Total? {
+  hour_in(@today, moment) else hour_in(@yesterday, moment)
 }
 
-fn tenths_in_hour(day_totals: DayTotals?, moment: Moment) -> Int? {
+fn hour_in(day_totals: DayTotals?, moment: Moment) -> Total? {
   rain = try day_totals
-  if rain.day.has(moment) { rain.hours[rain.day.hour_of(moment)].tenths_mm } else { none }
+  if rain.day.has(moment) { rain.hours[rain.day.hour_of(moment)] } else { none }
 }
 
 pub fn table_at(state: State, now: Moment) -> Html {
@@ -72,40 +73,50 @@ pub fn table_at(state: State, now: Moment) -> Html {
 
   // The wettest come first, and one with no total goes last.
   readings.sort_by(reading => -(reading.today?.whole.tenths_mm else -1))
-  rows = readings.map(reading => row_of(reading, now))
+  rows = readings.map(reading => {
+    row_of(reading, coverage.standing_of(state, reading.code, reading.station, now), now)
+  })
+
   """
     <table>
     <thead><tr>
     <th>Station</th><th>Day ending 9 a.m.</th><th>This hour</th><th>Last hour</th><th>Day so far</th>
-    <th>Day before</th><th>Hour by hour</th><th>Last tip</th>
+    <th>Day before</th><th>Hour by hour</th><th>Last tip</th><th>Reported to</th>
     </tr></thead>
     <tbody>{rows}</tbody>
     </table>
     """
 }
 
-fn row_of(reading: Reading, now: Moment) -> Html {
+fn row_of(reading: Reading, standing: Standing, now: Moment) -> Html {
   zone = reading.station.zone()
   date = reading.today.map(rain => "{rain.day.date}") else "–"
   bars: Html = if reading.today is some(rain) { chart_of(rain) } else { "" }
-  last_tip = reading.last_tip.map(moment => zone.format("%F %H:%M %Z", moment)) else "–"
+  silent: Html = if standing.is_silent { " <mark>silent</mark>" } else { "" }
+  out_of_order: Html = if standing.is_out_of_order { " <mark>out of order</mark>" } else { "" }
   """
     <tr>
     <th scope="row">{reading.station.name}<small>{reading.code}</small></th>
     <td>{date}</td>
-    <td>{millimetres(reading.hour_at(now))}</td>
-    <td>{millimetres(reading.hour_at(now - 1h))}</td>
-    <td><b>{millimetres(reading.today?.whole.tenths_mm)}</b></td>
-    <td>{millimetres(reading.yesterday?.whole.tenths_mm)}</td>
+    <td>{millimetres(reading.hour_at(now), standing)}</td>
+    <td>{millimetres(reading.hour_at(now - 1h), standing)}</td>
+    <td><b>{millimetres(reading.today?.whole, standing)}</b></td>
+    <td>{millimetres(reading.yesterday?.whole, standing)}</td>
     <td>{bars}</td>
-    <td>{last_tip}</td>
+    <td>{local_time(zone, reading.last_tip)}</td>
+    <td>{local_time(zone, standing.reported_to)}{silent}{out_of_order}</td>
     </tr>
     """
 }
 
-fn millimetres(tenths_mm: Int?) -> Text {
-  tenths = tenths_mm else return "–"
-  "{tenths / 10}.{tenths % 10}"
+fn local_time(zone: Zone, moment: Moment?) -> Text {
+  zone.format("%F %H:%M %Z", moment else return "–")
+}
+
+fn millimetres(figure: Total?, standing: Standing) -> Text {
+  total = figure else return "–"
+  mark = if standing.doubts(total) { "?" } else { "" }
+  "{total.tenths_mm / 10}.{total.tenths_mm % 10}{mark}"
 }
 
 // The chart is as tall as 10 mm, or as its wettest hour if that's more, so drizzle looks like

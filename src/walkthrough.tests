@@ -57,7 +57,8 @@ fn check_moves(admin: TestClient, kew: TestClient) {
   expect refusal.status() == 404 and refusal.text_at("error") == "no_record"
 
   expect move_first_date(admin, "kew", "2026-10-28").status() == 200
-  expect rows_in(admin.get("/").body).has("Gauge at kew kew 2027-01-08 0.0 0.0 0.0 0.0 –")
+  expect rows_in(admin.get("/").body)
+    .has("Gauge at kew kew 2027-01-08 0.0? 0.0? 0.0? 0.0? – – silent")
 
   start([])
   expect move_first_date(admin, "kew", "2026-10-20").status() == 200
@@ -88,7 +89,7 @@ fn check_new_station(admin: TestClient) {
   expect day.status() == 200 and day.int_at("hours.size") == 24
   expect day.json_at("total.ended") == "false"
   for hour in 0..24 { expect day.json_at("hours.{hour}.ended") == "false" }
-  expect rows_in(admin.get("/").body).has("Gauge at new new 2027-01-08 0.0 – 0.0 – –")
+  expect rows_in(admin.get("/").body).has("Gauge at new new 2027-01-08 0.0? – 0.0? – – – silent")
 }
 
 fn check_refused_download(admin: TestClient) {

@@ -10,6 +10,7 @@
   th, td { padding: 0.4rem 0.6rem; text-align: right; border-bottom: 1px solid var(--faint); }
   th:first-child { text-align: left; }
   small { display: block; font-weight: normal; opacity: 0.7; }
+  mark { padding: 0 0.3rem; white-space: nowrap; }
   svg { width: 12.5rem; height: 2.5rem; fill: var(--rain); border-bottom: 1px solid var(--faint); }
   [role="alert"] { padding: 0.5rem 0.75rem; background: #b3261e; color: white; }
 </style>
