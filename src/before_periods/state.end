@@ -1,0 +1,2 @@
+
+3094200975 8121 17 2 6513
