@@ -1,10 +1,13 @@
-// Runs generated posts, uploads, moves of a first date and power cuts on the server and on a plain
-// set of tips, and compares each receipt and both sheets. The model uses none of the program's
-// code.
+// Runs generated posts, uploads, periods, outages, moves of a first date and power cuts on the
+// server and on plain lists, and compares each receipt and both sheets. The model uses none of the
+// program's code.
 import csv
 import time
 import server/scenarios { Reply, TestClient, power_loss, start }
-import ./network { log_in, move_first_date, post_tips, set_up_station, upload_files, with_server }
+import ./network {
+  log_in, mark_outage, move_first_date, pair, post_period, set_up_station, upload_files, whole_day,
+  with_server,
+}
 
 // One code starts with the other, so their tips are next to each other in the table. `edges` are
 // the four 9 a.m.s around the days from 2026-10-24 to 2026-10-26, in hours after `midnight`.
@@ -27,27 +30,105 @@ table Flaw  | timestamp: Str         | status: Int {
 
 type Route = live | file | file_with_header
 data Batch { gauge: Gauge, route: Route, tips: DrawnTips }
-type FirstDay = Int where 0 <= it <= 3  // in days after 2026-10-24
-type Action = send(Batch) | send_flawed(Batch, Flaw) | move(Gauge, FirstDay) | cut_power
-type Actions = List<Action> where it.size <= 12
+type FirstDay = Int where 0 <= it <= 3   // in days after 2026-10-24
+type DayNumber = Int where 0 <= it <= 2  // the same
+type DrawnTime = between(DrawnTip, DrawnTip) | day(DayNumber)
 
-fn Batch.moments(self) -> List<Moment> {
-  @tips.map(tip => midnight + 1h * tip.hour - if tip.is_just_before { 1us } else { 0s })
+type Action =
+  | send(Batch)
+  | send_flawed(Batch, Flaw, DrawnTime?)
+  | report(Batch, DrawnTime)
+  | report_with_strays(Batch, DrawnTime)
+  | mark(Gauge, DrawnTime)
+  | withdraw(u8)
+  | move(Gauge, FirstDay)
+  | cut_power
+
+type Actions = List<Action> where it.size <= 24
+
+fn DrawnTip.moment(self) -> Moment {
+  midnight + 1h * @hour - if @is_just_before { 1us } else { 0s }
 }
 
-fn Batch.is_before(self, first_days: [Int]) -> Bool {
-  record_start = midnight + 1h * @gauge.edges[first_days[Int(@gauge)]]
-  @moments().any(moment => moment < record_start)
+fn Batch.moments(self) -> List<Moment> { @tips.map(tip => tip.moment()) }
+
+data Span { gauge: Gauge, from: Moment, to: Moment }
+
+fn Span.has(self, gauge: Gauge, moment: Moment) -> Bool {
+  @gauge == gauge and @from <= moment < @to
 }
 
-fn send(logger: TestClient, batch: Batch, last_rows: List<Text> = []) -> Reply {
+fn DrawnTime.span(self, gauge: Gauge) -> Span {
+  (a, b) = match self {
+    :between(one, other) => (one.moment(), other.moment())
+    :day(day) => (midnight + 1h * gauge.edges[day], midnight + 1h * gauge.edges[day + 1])
+  }
+
+  Span { gauge, from: min(a, b), to: max(a, b) }
+}
+
+fn DrawnTime.fields(self, gauge: Gauge) -> List<(Text, Text)> {
+  if self is :day(day) { return whole_day("2026-10-{24 + day}") }
+  pair(time.format(@span(gauge).from), time.format(@span(gauge).to))
+}
+
+data Model {
+  tips: Set<(Gauge, Moment)> = Set(),
+  periods: List<Span> = [],
+  outages: List<(Text, Span)> = [],  // with their ids
+  first_days: List<Int> = [0, 0],
+}
+
+fn Model.refusal(self, batch: Batch, period: Span?) -> Str? {
+  record_start = midnight + 1h * batch.gauge.edges[@first_days[Int(batch.gauge)]]
+  if period is some(span) {
+    if span.from == span.to { return "bad_request" }
+    if span.from < record_start { return "before_record" }
+    if batch.moments().any(tip => not span.has(batch.gauge, tip)) { return "outside_period" }
+  }
+
+  if batch.moments().any(tip => tip < record_start) { "before_record" } else { none }
+}
+
+fn Model.check_send(edit self, logger: TestClient, batch: Batch, drawn: DrawnTime?) {
+  period = drawn.map(it => it.span(batch.gauge))
+  reply = send(logger, batch, drawn)
+  if @refusal(batch, period) is some(code) {
+    expect reply.text_at("error") == code
+    return
+  }
+
+  known = @tips.size
+  for moment in batch.moments() { @tips.add((batch.gauge, moment)) }
+  if period is some(span) { @periods.push(span) }
+  expect reply.int_at("added") == @tips.size - known
+  expect reply.int_at("duplicates") == batch.tips.size - (@tips.size - known)
+}
+
+// Every day here has ended. Cover only changes where a period or an outage begins or ends, so those
+// moments stand for all the others.
+fn Model.status(self, span: Span) -> Str {
+  outages = @outages.map(outage => outage.1)
+  edges = (@periods + outages + [span]).flat_map(it => [it.from, it.to])
+  is_covered = edges.filter(edge => span.has(span.gauge, edge)).map(moment => {
+    @periods.any(period => period.has(span.gauge, moment))
+      and not outages.any(outage => outage.has(span.gauge, moment))
+  })
+
+  if not is_covered.has(false) { return "complete" }
+  has_tips = @tips.any(((owner, tip)) => span.has(owner, tip))
+  if is_covered.has(true) or has_tips { "partial" } else { "missing" }
+}
+
+fn send(logger: TestClient, batch: Batch, period: DrawnTime?, last_rows: List<Text> = []) -> Reply {
   rows = batch.moments().map(moment => time.format(moment)) + last_rows
+  fields = period.map(it => it.fields(batch.gauge)) else []
   match batch.route {
-    :live => post_tips(logger, rows)
-    :file => upload_files(logger, [rows.join("\n")])
+    :live => post_period(logger, fields, rows)
+    :file => upload_files(logger, [rows.join("\n")], fields)
     :file_with_header => {
       lines = rows.map(row => "{row},3.1\r\n")
-      upload_files(logger, ["timestamp,volts\r\n{lines.join("")}"])
+      upload_files(logger, ["timestamp,volts\r\n{lines.join("")}"], fields)
     }
   }
 }
@@ -60,11 +141,15 @@ data Row is csv.Csv {
   hours: Int,
   tips: Int,
   tenths_mm: Int,
+  status: Text,
+  complete_hours: Int,
 }
 
-fn expected_row(saved: Set<(Gauge, Moment)>, gauge: Gauge, day: Int, from: Int, to: Int) -> Row {
+fn expected_row(model: Model, gauge: Gauge, day: Int, from: Int, to: Int) -> Row {
   (begins, end) = (midnight + 1h * from, midnight + 1h * to)
-  tips = saved.count(((owner, tip)) => owner == gauge and begins <= tip < end)
+  tips = model.tips.count(((owner, tip)) => owner == gauge and begins <= tip < end)
+  hours =
+    List.filled_by(to - from, i => Span { gauge, from: begins + 1h * i, to: begins + 1h * (i + 1) })
   Row {
     station: gauge.code,
     date: "2026-10-{24 + day}",
@@ -73,16 +158,18 @@ fn expected_row(saved: Set<(Gauge, Moment)>, gauge: Gauge, day: Int, from: Int, 
     hours: to - from,
     tips,
     tenths_mm: tips * gauge.bucket,
+    status: model.status(Span { gauge, from: begins, to: end }),
+    complete_hours: hours.count(hour => model.status(hour) == "complete"),
   }
 }
 
-fn check_sheets(coordinator: TestClient, saved: Set<(Gauge, Moment)>, first_days: [Int]) {
+fn check_sheets(coordinator: TestClient, model: Model) {
   var daily = List<Row>(), hourly = List<Row>()
   for gauge in Gauge.all {
-    for day in first_days[Int(gauge)]..3 {
+    for day in model.first_days[Int(gauge)]..3 {
       (from, to) = (gauge.edges[day], gauge.edges[day + 1])
-      daily.push(expected_row(saved, gauge, day, from, to))
-      for hour in from..to { hourly.push(expected_row(saved, gauge, day, hour, hour + 1)) }
+      daily.push(expected_row(model, gauge, day, from, to))
+      for hour in from..to { hourly.push(expected_row(model, gauge, day, hour, hour + 1)) }
     }
   }
 
@@ -91,7 +178,8 @@ fn check_sheets(coordinator: TestClient, saved: Set<(Gauge, Moment)>, first_days
   expect csv.decode<Row>(coordinator.get("/exports/hourly.csv?{dates}").body, ',') == hourly
 }
 
-test "the server agrees with a plain set of tips" (actions: Actions) with scenarios {
+test "the server agrees with plain lists of tips, periods and outages" (actions: Actions)
+    with scenarios {
   set_time_limit(120s)
   with_server(() => {
     admin = log_in("admin")
@@ -99,24 +187,34 @@ test "the server agrees with a plain set of tips" (actions: Actions) with scenar
       set_up_station(admin, gauge.code, gauge.zone, gauge.bucket, "2026-10-24")
     })
 
-    var saved = Set<(Gauge, Moment)>(), first_days = [0, 0]
+    var model = Model {}
     for action in actions {
       match action {
-        :send(batch) if batch.is_before(first_days) => {
-          expect send(loggers[Int(batch.gauge)], batch).text_at("error") == "before_record"
+        :send(batch) => model.check_send(loggers[Int(batch.gauge)], batch, none)
+        :send_flawed(batch, flaw, period) => {
+          refusal = send(loggers[Int(batch.gauge)], batch, period, [flaw.timestamp])
+          is_empty = period.map(it => it.span(batch.gauge)) is some(span) and span.from == span.to
+          expect refusal.status() == if is_empty { 400 } else { flaw.status }
         }
-        :send(batch) => {
-          known = saved.size
-          for moment in batch.moments() { saved.add((batch.gauge, moment)) }
-          receipt = send(loggers[Int(batch.gauge)], batch)
-          expect receipt.int_at("added") == saved.size - known
-          expect receipt.int_at("duplicates") == batch.tips.size - (saved.size - known)
+        :report(batch, period) => {
+          tips = batch.tips.filter(tip => period.span(batch.gauge).has(batch.gauge, tip.moment()))
+          model.check_send(loggers[Int(batch.gauge)], Batch { ..batch, tips }, period)
         }
-        :send_flawed(batch, flaw) => {
-          expect send(loggers[Int(batch.gauge)], batch, [flaw.timestamp]).status() == flaw.status
+        :report_with_strays(batch, period) => {
+          model.check_send(loggers[Int(batch.gauge)], batch, period)
+        }
+        :mark(gauge, drawn) => {
+          span = drawn.span(gauge)
+          reply = mark_outage(admin, gauge.code, time.format(span.from), time.format(span.to))
+          expect reply.status() == if span.from == span.to { 400 } else { 201 }
+          if span.from < span.to { model.outages.push((reply.text_at("id"), span)) }
+        }
+        :withdraw(which) => if not model.outages.is_empty() {
+          (id, span) = model.outages.remove(Int(which) % model.outages.size)
+          expect admin.delete("/stations/{span.gauge.code}/outages/{id}").status() == 204
         }
         :move(gauge, day) => {
-          first_days[Int(gauge)] = day
+          model.first_days[Int(gauge)] = day
           expect move_first_date(admin, gauge.code, "2026-10-{24 + day}").status() == 200
         }
         :cut_power => {
@@ -126,10 +224,10 @@ test "the server agrees with a plain set of tips" (actions: Actions) with scenar
       }
     }
 
-    check_sheets(admin, saved, first_days)
+    check_sheets(admin, model)
 
-    // Moving the dates back shows every tip that was ever saved.
+    // Moving the dates back shows every tip and period that was ever saved.
     for gauge in Gauge.all { _ = move_first_date(admin, gauge.code, "2026-10-24") }
-    check_sheets(admin, saved, [0, 0])
+    check_sheets(admin, Model { ..model, first_days: [0, 0] })
   })
 }
