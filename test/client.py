@@ -62,8 +62,12 @@ def upload(logger, moments):
     return json.loads(call("POST", "/uploads", headers, body).text)["added"]
 
 
-def post(logger, moments, status=200):
-    body = {"tips": [moment.isoformat() for moment in moments]}
+def pair(begins, ends):
+    return {"from": begins.isoformat(), "to": ends.isoformat()}
+
+
+def post(logger, moments, status=200, period=None):
+    body = {"tips": [moment.isoformat() for moment in moments], **(period or {})}
     return json.loads(call("POST", "/tips", logger, body, status).text)
 
 

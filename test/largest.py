@@ -8,10 +8,12 @@ from collections import Counter
 from concurrent.futures import ThreadPoolExecutor
 from datetime import date, datetime, timedelta, timezone
 
-from client import add_logger, add_station, call, export, log_in, post, start, upload
+from client import add_logger, add_station, call, export, log_in, pair, post, start, upload
 
 MAX_TIPS = 20_000
 MAX_STATIONS = 2_000
+MAX_STRETCHES = 20_000
+MAX_OUTAGES = 1_000
 
 
 def fullest_day():
@@ -56,6 +58,50 @@ def check_longest_sheets(admin):
     assert len(export(admin, "daily", "", "1900-01-01", last)) == 250_000
 
 
+def fill_with_gaps(admin, code, first):
+    """Reports every other hour, and marks a faulty minute in the first 1,000 of those."""
+    logger = add_logger(admin, code, "UTC")
+
+    def report(i, status=200):
+        begins = first + timedelta(hours=2 * i)
+        return post(logger, [], status, pair(begins, begins + timedelta(hours=1)))
+
+    def mark(i, status=201):
+        begins = first + timedelta(hours=2 * i)
+        outage = {**pair(begins, begins + timedelta(minutes=1)), "reason": "r" * 200}
+        return json.loads(call("POST", f"/stations/{code}/outages", admin, outage, status).text)
+
+    with ThreadPoolExecutor(16) as pool:
+        list(pool.map(report, range(MAX_STRETCHES)))
+        list(pool.map(mark, range(MAX_OUTAGES)))
+    assert report(MAX_STRETCHES, 409)["error"] == "too_many_stretches"
+    assert mark(MAX_OUTAGES, 409)["error"] == "too_many_outages"
+    return logger
+
+
+def check_most_gaps(admin):
+    first = datetime(2020, 1, 1, 9, tzinfo=timezone.utc)
+    logger = fill_with_gaps(admin, "gappy", first)
+    assert len(json.loads(call("GET", "/stations/gappy/outages", admin).text)["outages"]) == MAX_OUTAGES
+
+    def complete_hours(kind, code="gappy"):
+        rows = export(admin, kind, code, "2020-01-01", "2025-12-31")
+        return sum(int(row["complete_hours"]) for row in rows)
+
+    assert complete_hours("daily") == complete_hours("hourly") == MAX_STRETCHES - MAX_OUTAGES
+
+    # The largest change: one period joins them all, and brings a tip for each gap.
+    tips = [first + timedelta(hours=2 * i + 1) for i in range(MAX_TIPS)]
+    whole = pair(first, first + timedelta(hours=2 * MAX_STRETCHES))
+    assert post(logger, tips, period=whole)["added"] == MAX_TIPS
+    assert complete_hours("daily") == 2 * MAX_STRETCHES - MAX_OUTAGES
+
+    fill_with_gaps(admin, "spare", first)
+    call("DELETE", "/stations/spare", admin, status=204)
+    add_station(admin, "spare")
+    assert complete_hours("daily", "spare") == 0
+
+
 def check_largest_network(admin):
     existing = len(json.loads(call("GET", "/stations", admin).text)["stations"])
     with ThreadPoolExecutor(16) as pool:
@@ -77,6 +123,7 @@ try:
     check_fullest_day(admin)
 
     check_longest_sheets(admin)
+    check_most_gaps(admin)
     check_largest_network(admin)
     server.terminate()
     assert server.wait(15) == 0, "the server didn't stop cleanly"
