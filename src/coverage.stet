@@ -13,25 +13,87 @@ pub Status is Json
 // How far the total of an hour or a day can be relied on.
 pub data Quality { status: Status, complete_hours: Int }
 
-// A moment is covered if it's reported and not faulty.
+spec fn is_covered(state: State, code: Str, moment: Moment) -> Bool {
+  state.is_reported(code, moment) and not state.is_faulty(code, moment)
+}
+
+spec fn is_complete(state: State, code: Str, from: Moment, to: Moment, now: Moment) -> Bool {
+  to <= now and every moment: Moment {
+    if from <= moment < to { is_covered(state, code, moment) }
+  }
+}
+
+spec fn is_uncovered(state: State, code: Str, total: Total) -> Bool {
+  every moment: Moment {
+    if total.start <= moment < total.end { not is_covered(state, code, moment) }
+  }
+}
+
+// How many of the first `hours` hours from `start` are complete.
+spec fn complete_count(state: State, code: Str, start: Moment, hours: Int, now: Moment) -> Int {
+  claim 0 <= result <= max(hours, 0)
+
+  if hours <= 0 { return 0 }
+  is_last_complete = is_complete(state, code, start + 1h * (hours - 1), start + 1h * hours, now)
+  complete_count(state, code, start, hours - 1, now) + if is_last_complete { 1 } else { 0 }
+}
+
+spec fn is_right(state: State, code: Str, total: Total, quality: Quality, now: Moment) -> Bool {
+  (quality.status == :complete) == is_complete(state, code, total.start, total.end, now)
+    and (quality.status == :missing) == (total.tips == 0 and is_uncovered(state, code, total))
+    and quality.complete_hours
+      == complete_count(state, code, total.start, (total.end - total.start) / 1h, now)
+}
+
+// A day is complete exactly when all its hours are.
+pub proof fn complete_by_the_hour(state: State, code: Str, start: Moment, hours: Int, now: Moment) {
+  require 1 <= hours <= 25
+  claim is_complete(state, code, start, start + 1h * hours, now)
+    == (complete_count(state, code, start, hours, now) == hours)
+
+  if hours > 1 { complete_by_the_hour(state, code, start, hours - 1, now) }
+}
+
+// A station's reported and faulty time, as far as it's been loaded.
 data Coverage { reported: Stretches, faulty: Stretches }
 
-// What's returned is only right for the time in `window`.
+spec fn Coverage.has(self, moment: Moment) -> Bool {
+  @reported.has(moment) and not @faulty.has(moment)
+}
+
+spec fn Coverage.is_loaded(self, state: State, code: Str, from: Moment, to: Moment) -> Bool {
+  every moment: Moment {
+    if from <= moment < to { @has(moment) == is_covered(state, code, moment) }
+  }
+}
+
 fn load(state: State, code: Str, window: Period) -> Coverage {
-  var reported = Stretches(), faulty = Stretches()
-  for stretch in periods.meeting(state, code, window) { reported.add(stretch) }
-  for outage in outages.periods_of(state, code) {
-    if outage.overlap(window) is not none { faulty.add(outage) }
+  claim if state.has_stretches_apart() {
+    every moment: Moment {
+      if window.has(moment) {
+        result.reported.has(moment) == state.is_reported(code, moment)
+          and result.faulty.has(moment) == state.is_faulty(code, moment)
+      }
+    }
   }
 
-  Coverage { reported, faulty }
+  Coverage {
+    reported: Stretches.within(window, periods.meeting(state, code, window)),
+    faulty: Stretches.within(window, outages.periods_of(state, code)),
+  }
 }
 
 fn Coverage.has_all(self, period: Period) -> Bool {
+  claim result == every moment: Moment {
+    if period.has(moment) { @has(moment) }
+  }
+
   @reported.has_all(period) and not @faulty.has_any(period)
 }
 
 fn Coverage.has_any(self, period: Period) -> Bool {
+  claim result == any moment: Moment { period.has(moment) and @has(moment) }
+
   @reported.overlapping(period).any(stretch => {
     stretch.overlap(period) is some(both) and not @faulty.has_all(both)
   })
@@ -41,9 +103,15 @@ fn Coverage.is_complete(self, period: Period, now: Moment) -> Bool {
   period.to <= now and @has_all(period)
 }
 
-fn Coverage.quality_of(self, total: Total, now: Moment) -> Quality {
+// `state` and `code` are only for the claim.
+fn Coverage.quality_of(self, state: State, code: Str, total: Total, now: Moment) -> Quality {
+  claim if @is_loaded(state, code, total.start, total.end) {
+    is_right(state, code, total, result, now)
+  }
+
   period = Period { from: total.start, to: total.end }
   hours = (total.end - total.start) / 1h
+  proof count_of_uniform_hours(state, code, total, hours, now)
   if @is_complete(period, now) { return Quality { status: :complete, complete_hours: hours } }
   if not @has_any(period) {
     return Quality { status: if total.tips == 0 { :missing } else { :partial }, complete_hours: 0 }
@@ -51,6 +119,10 @@ fn Coverage.quality_of(self, total: Total, now: Moment) -> Quality {
 
   var complete_hours = 0
   for hour in 0..hours {
+    invariant if @is_loaded(state, code, total.start, total.end) {
+      complete_hours == complete_count(state, code, total.start, hour, now)
+    }
+
     from = total.start + 1h * hour
     if @is_complete(Period { from, to: from + 1h }, now) { complete_hours += 1 }
   }
@@ -58,13 +130,37 @@ fn Coverage.quality_of(self, total: Total, now: Moment) -> Quality {
   Quality { status: :partial, complete_hours }
 }
 
+// If all of a total's time is complete, or none of it is covered, so it is with each of its hours.
+proof fn count_of_uniform_hours(state: State, code: Str, total: Total, hours: Int, now: Moment) {
+  require 0 <= hours <= (total.end - total.start) / 1h
+  claim if is_complete(state, code, total.start, total.end, now) {
+    complete_count(state, code, total.start, hours, now) == hours
+  }
+
+  claim if is_uncovered(state, code, total) {
+    complete_count(state, code, total.start, hours, now) == 0
+  }
+
+  if hours > 0 {
+    count_of_uniform_hours(state, code, total, hours - 1, now)
+    prove if is_uncovered(state, code, total) {
+      not is_covered(state, code, total.start + 1h * (hours - 1))
+    }
+  }
+}
+
 // Returns the quality of each of a station's totals. They're passed together so that a long sheet
 // reads the station's periods and outages only once.
 pub fn qualities(state: State, code: Str, totals: [Total], now: Moment) -> List<Quality> {
+  claim result.size == totals.size
+  claim if state.has_stretches_apart() {
+    every i, total in totals { is_right(state, code, total, result[i], now) }
+  }
+
   from = totals.map(total => total.start).min() else return []
   to = totals.map(total => total.end).max() else return []
   coverage = load(state, code, Period { from, to })
-  totals.map(total => coverage.quality_of(total, now))
+  totals.map(total => coverage.quality_of(state, code, total, now))
 }
 
 // How a station stands at one moment, for the storm page alone.
@@ -82,6 +178,28 @@ const max_silence = 30m
 const page_reach = 50h
 
 pub fn standing_of(state: State, code: Str, station: Station, now: Moment) -> Standing {
+  claim result.now == now
+  claim if state.has_stretches_apart() { result.is_out_of_order == state.is_faulty(code, now) }
+
+  claim result.is_silent == not (result.reported_to is some(end) and now <= end + 30m)
+  claim if state.has_stretches_apart() and result.reported_to is some(end) {
+    periods.is_latest_end(state, code, end)
+  }
+
+  // Only a logger that isn't silent is trusted beyond its periods, and never during an outage.
+  claim if state.has_stretches_apart() {
+    every moment: Moment {
+      if now - 50h <= moment < now {
+        result.coverage.has(moment)
+          == (is_covered(state, code, moment)
+            or (not result.is_silent
+              and result.reported_to is some(end)
+              and end <= moment
+              and not state.is_faulty(code, moment)))
+      }
+    }
+  }
+
   instant = Period { from: now, to: now + 1us }
   var coverage = load(state, code, Period { from: now - page_reach, to: instant.to })
   reported_to = periods.reported_to(state, code, station)
@@ -100,6 +218,9 @@ pub fn standing_of(state: State, code: Str, station: Station, now: Moment) -> St
 // Whether any of the total's time so far isn't covered.
 pub fn Standing.doubts(self, total: Total) -> Bool {
   require @now - page_reach <= total.start
+  claim result == any moment: Moment {
+    total.start <= moment < min(total.end, @now) and not @coverage.has(moment)
+  }
 
   to = min(total.end, @now)
   total.start < to and not @coverage.has_all(Period { from: total.start, to })

@@ -60,9 +60,13 @@ fn withdraw(caller: SignedIn<Text>, request: Request, code: Code, id: Str) -> Re
 }
 
 pub fn periods_of(state: State, code: Str) -> List<Period> {
-  state.outages.all().under(code).values().map(outage => outage.period)
+  claim every moment: Moment {
+    state.is_faulty(code, moment) == any period in result { period.has(moment) }
+  }
+
+  rows = state.outages.all().under(code).to_list()
+  prove every row in rows { state.outages.row((code, row.0.1)) == row.1 }
+  rows.map(row => row.1.period)
 }
 
-pub fn remove_all(edit state: State, code: Str) {
-  for key in state.outages.all().under(code).keys() { state.outages.remove(key) }
-}
+pub fn remove_all(edit state: State, code: Str) { _ = state.outages.remove_range(:under(code)) }

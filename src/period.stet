@@ -23,10 +23,47 @@ pub fn Period.overlap(self, other: Period) -> Period? {
 
 // The time that's in any of some periods. Those that meet or overlap are joined in one stretch.
 pub type Stretches { list: List<Period> = [] }
+  claim every j in 0..@list.size {
+    every i in 0..j { @list[i].to < @list[j].from }
+  }
 
-pub fn Stretches.new() -> Stretches { Stretches {} }
+pub spec fn Stretches.has(self, moment: Moment) -> Bool {
+  any stretch in @list { stretch.from <= moment < stretch.to }
+}
+
+pub fn Stretches.new() -> Stretches {
+  claim every moment: Moment { not result.has(moment) }
+
+  Stretches {}
+}
+
+// Joins the periods that have any of `window`, and leaves out the others.
+pub fn Stretches.within(window: Period, periods: [Period]) -> Stretches {
+  claim every moment: Moment {
+    if window.has(moment) {
+      result.has(moment) == any period in periods { period.has(moment) }
+    }
+  }
+
+  var stretches = Stretches()
+  for done, period in periods {
+    invariant every moment: Moment {
+      if window.has(moment) {
+        stretches.has(moment) == any earlier in periods[..done] { earlier.has(moment) }
+      }
+    }
+
+    if period.overlap(window) is not none { stretches.add(period) }
+  }
+
+  stretches
+}
 
 pub fn Stretches.add(edit self, period: Period) {
+  claim every moment: Moment {
+    @has(moment) == ((old self).has(moment) or period.from <= moment < period.to)
+  }
+
   first = @list.partition_point(stretch => stretch.to < period.from)
   after = @list.partition_point(stretch => stretch.from <= period.to)
   joined = if first == after {
@@ -41,14 +78,36 @@ pub fn Stretches.add(edit self, period: Period) {
 
 // Returns the stretches that have some of the period, in order.
 pub fn Stretches.overlapping(self, period: Period) -> [Period] {
+  claim every moment: Moment {
+    if period.has(moment) {
+      @has(moment) == any stretch in result { stretch.has(moment) }
+    }
+  }
+
+  claim every stretch in result { stretch.from < period.to and period.from < stretch.to }
+  claim every i in 1..result.size { result[0].to < result[i].from }
+
   first = @list.partition_point(stretch => stretch.to <= period.from)
   after = @list.partition_point(stretch => stretch.from < period.to)
   @list[first..after]
 }
 
-pub fn Stretches.has_any(self, period: Period) -> Bool { not @overlapping(period).is_empty() }
+pub fn Stretches.has_any(self, period: Period) -> Bool {
+  claim result == any moment: Moment { period.has(moment) and @has(moment) }
+
+  found = @overlapping(period)
+  prove if found.size > 0 { @has(max(period.from, found[0].from)) }
+  not found.is_empty()
+}
 
 pub fn Stretches.has_all(self, period: Period) -> Bool {
-  stretch = @overlapping(period).first() else return false
+  claim result == every moment: Moment {
+    if period.has(moment) { @has(moment) }
+  }
+
+  found = @overlapping(period)
+  prove if found.size == 0 or period.from < found[0].from { not @has(period.from) }
+  stretch = found.first() else return false
+  prove if stretch.to < period.to { not @has(stretch.to) }
   stretch.from <= period.from and period.to <= stretch.to
 }

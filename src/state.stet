@@ -102,7 +102,41 @@ spec fn State.has_no_early_tip_since(self, before: State) -> Bool {
   }
 }
 
-pub proof fn new_state_is_valid() { claim State {}.every_tip_has_a_day() }
+// Whether a logger has reported `moment` for this station.
+pub spec fn State.is_reported(self, code: Str, moment: Moment) -> Bool {
+  any from: Moment {
+    @stretches.row((code, from)) is some(stretch) and from <= moment < stretch.to
+  }
+}
+
+// Whether `moment` is in one of this station's outages.
+pub spec fn State.is_faulty(self, code: Str, moment: Moment) -> Bool {
+  any id: Text {
+    @outages.row((code, id)) is some(outage) and outage.period.has(moment)
+  }
+}
+
+// Reads rely on this to find a moment's stretch without going through all the earlier ones.
+pub spec fn State.has_stretches_apart(self) -> Bool {
+  every code: Text, from: Moment, later: Moment {
+    if @stretches.row((code, from)) is some(stretch) and @stretches.row((code, later)) is not none {
+      from < stretch.to and (later <= from or stretch.to < later)
+    }
+  }
+}
+
+// Time that was reported stays reported, for as long as its station is there.
+spec fn State.keeps_periods_of(self, before: State) -> Bool {
+  every code: Text, moment: Moment {
+    if before.is_reported(code, moment) and @station_row(code) is not none {
+      @is_reported(code, moment)
+    }
+  }
+}
+
+pub proof fn new_state_is_valid() {
+  claim State {}.every_tip_has_a_day() and State {}.has_stretches_apart()
+}
 
 pub State is saved_state.Stored {
   keeps_members = true
@@ -163,10 +197,14 @@ pub State is saved_state.Stored {
       or outages.all_changes(before.outages, (_, _, _) => false)
     tx.guard_rule("no logger marks or withdraws an outage", outages_are_safe)
 
-    // These are proved and never run, since they would load a zone for each tip of an upload.
+    // These are proved and never run, since they would read every row, and load a zone for each
+    // tip.
     if not tx.skips_proof {
       proved require if before.every_tip_has_a_day() { after.every_tip_has_a_day() }
       proved require after.has_no_early_tip_since(before)
+      proved require if before.has_stretches_apart() {
+        after.has_stretches_apart() and after.keeps_periods_of(before)
+      }
     }
   }
 }

@@ -1,0 +1,75 @@
+// The steps by which `record` is proved.
+part of periods
+
+// Whether `met` has just the station's stretches that overlap or meet the period.
+pub spec fn are_met(state: State, code: Str, period: Period, met: [Period]) -> Bool {
+  (every stretch in met {
+    state.stretches.row((code, stretch.from))?.to == stretch.to
+      and stretch.from <= period.to
+      and period.from <= stretch.to
+  })
+    and every from: Moment {
+      if state.stretches.row((code, from)) is some(row)
+          and from <= period.to
+          and period.from <= row.to
+          and state.has_stretches_apart() {
+        any stretch in met { stretch.from == from }
+      }
+    }
+}
+
+spec fn is_hull(joined: Period, period: Period, met: [Period]) -> Bool {
+  joined.from <= period.from
+    and period.to <= joined.to
+    and (every stretch in met { joined.from <= stretch.from and stretch.to <= joined.to })
+    and (joined.from == period.from or any stretch in met { stretch.from == joined.from })
+    and (joined.to == period.to or any stretch in met { stretch.to == joined.to })
+}
+
+spec fn row_without(state: State, code: Str, met: [Period], owner: Str, from: Moment) -> Stretch? {
+  if owner == code and any stretch in met { stretch.from == from } {
+    none
+  } else {
+    state.stretches.row((owner, from))
+  }
+}
+
+// Whether the only change is that `joined` has taken the place of `met`.
+spec fn is_replaced(before: State, after: State, code: Str, met: [Period], joined: Period) -> Bool {
+  after.stretches.row((code, joined.from))?.to == joined.to and every owner: Text, from: Moment {
+    if owner != code or from != joined.from {
+      after.stretches.row((owner, from)) == row_without(before, code, met, owner, from)
+    }
+  }
+}
+
+proof fn joining_adds_the_period(
+  before: State,
+  after: State,
+  code: Str,
+  period: Period,
+  met: [Period],
+  joined: Period,
+) {
+  require are_met(before, code, period, met), is_hull(joined, period, met)
+  require is_replaced(before, after, code, met, joined)
+  claim if before.has_stretches_apart() {
+    every owner: Text, moment: Moment {
+      after.is_reported(owner, moment)
+        == (before.is_reported(owner, moment) or (owner == code and period.has(moment)))
+    }
+  }
+}
+
+proof fn joining_keeps_stretches_apart(
+  before: State,
+  after: State,
+  code: Str,
+  period: Period,
+  met: [Period],
+  joined: Period,
+) {
+  require are_met(before, code, period, met), is_hull(joined, period, met)
+  require is_replaced(before, after, code, met, joined)
+  claim if before.has_stretches_apart() { after.has_stretches_apart() }
+}
