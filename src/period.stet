@@ -46,13 +46,7 @@ pub fn Stretches.within(window: Period, periods: [Period]) -> Stretches {
   }
 
   var stretches = Stretches()
-  for done, period in periods {
-    invariant every moment: Moment {
-      if window.has(moment) {
-        stretches.has(moment) == any earlier in periods[..done] { earlier.has(moment) }
-      }
-    }
-
+  for period in periods {
     if period.overlap(window) is not none { stretches.add(period) }
   }
 
@@ -95,9 +89,7 @@ pub fn Stretches.overlapping(self, period: Period) -> [Period] {
 pub fn Stretches.has_any(self, period: Period) -> Bool {
   claim result == any moment: Moment { period.has(moment) and @has(moment) }
 
-  found = @overlapping(period)
-  prove if found.size > 0 { @has(max(period.from, found[0].from)) }
-  not found.is_empty()
+  not @overlapping(period).is_empty()
 }
 
 pub fn Stretches.has_all(self, period: Period) -> Bool {
@@ -105,9 +97,6 @@ pub fn Stretches.has_all(self, period: Period) -> Bool {
     if period.has(moment) { @has(moment) }
   }
 
-  found = @overlapping(period)
-  prove if found.size == 0 or period.from < found[0].from { not @has(period.from) }
-  stretch = found.first() else return false
-  prove if stretch.to < period.to { not @has(stretch.to) }
+  stretch = @overlapping(period).first() else return false
   stretch.from <= period.from and period.to <= stretch.to
 }

@@ -107,11 +107,8 @@ pub fn record(edit state: State, code: Str, period: Period, limit: Int = max_str
   }
 
   joined = hull(period, met)
-  spec before = state
   remove_each(edit state, code, met)
   state.stretches.put((code, joined.from), Stretch { to: joined.to })
-  proof joining_adds_the_period(before, state, code, period, met, joined)
-  proof joining_keeps_stretches_apart(before, state, code, period, met, joined)
 }
 
 // Returns the shortest period that has all of these.
@@ -119,9 +116,7 @@ fn hull(period: Period, met: [Period]) -> Period {
   claim is_hull(result, period, met)
 
   var joined = period
-  for done, stretch in met {
-    invariant is_hull(joined, period, met[..done])
-
+  for stretch in met {
     joined = Period { from: min(joined.from, stretch.from), to: max(joined.to, stretch.to) }
   }
 

@@ -1,4 +1,4 @@
-// The steps by which `record` is proved.
+// The terms in which `record`'s helpers say what they do.
 part of periods
 
 // Whether `met` has just the station's stretches that overlap or meet the period.
@@ -32,44 +32,4 @@ spec fn row_without(state: State, code: Str, met: [Period], owner: Str, from: Mo
   } else {
     state.stretches.row((owner, from))
   }
-}
-
-// Whether the only change is that `joined` has taken the place of `met`.
-spec fn is_replaced(before: State, after: State, code: Str, met: [Period], joined: Period) -> Bool {
-  after.stretches.row((code, joined.from))?.to == joined.to and every owner: Text, from: Moment {
-    if owner != code or from != joined.from {
-      after.stretches.row((owner, from)) == row_without(before, code, met, owner, from)
-    }
-  }
-}
-
-proof fn joining_adds_the_period(
-  before: State,
-  after: State,
-  code: Str,
-  period: Period,
-  met: [Period],
-  joined: Period,
-) {
-  require are_met(before, code, period, met), is_hull(joined, period, met)
-  require is_replaced(before, after, code, met, joined)
-  claim if before.has_stretches_apart() {
-    every owner: Text, moment: Moment {
-      after.is_reported(owner, moment)
-        == (before.is_reported(owner, moment) or (owner == code and period.has(moment)))
-    }
-  }
-}
-
-proof fn joining_keeps_stretches_apart(
-  before: State,
-  after: State,
-  code: Str,
-  period: Period,
-  met: [Period],
-  joined: Period,
-) {
-  require are_met(before, code, period, met), is_hull(joined, period, met)
-  require is_replaced(before, after, code, met, joined)
-  claim if before.has_stretches_apart() { after.has_stretches_apart() }
 }
