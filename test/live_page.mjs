@@ -74,6 +74,9 @@ function pageTest(title, scene) {
         tab,
         openPage,
         tip: (n) => post("/tips", logger, { tips: [`2026-01-01T12:${minute(n)}:00Z`] }),
+        report: (period) => post("/tips", logger, period),
+        markOutage: (period) => post(`/stations/${code}/outages`, session, { ...period, reason: "ice" }),
+        says: (words, is = true) => until(`"${words}" is ${is}`, () => row().includes(words) === is),
         shows: (n) => until(`${name} shows tip ${n}`, () => hasTip(n)),
         warns: () => until(`${name} warns`, isWarning),
         showsOrWarns: (n) => until(`${name} shows tip ${n} or warns`, () => hasTip(n) || isWarning()),
@@ -94,6 +97,15 @@ pageTest("each tip shows without a reload", async ({ tab, tip, shows }) => {
     await shows(n);
     assert.ok(tab.elements.get("offline").hidden);
   }
+});
+
+pageTest("a period, a silence and an outage show without a reload", async (page) => {
+  const fromNow = (seconds) => new Date(Date.now() + seconds * 1000).toISOString();
+  await page.report({ from: fromNow(-3600), to: fromNow(-1790) });
+  await page.says("silent", false);
+  await page.says("silent");
+  await page.markOutage({ from: fromNow(-60), to: fromNow(3600) });
+  await page.says("out of order");
 });
 
 pageTest("a tip that arrives while the table is loading shows too", async ({ tab, tip, shows }) => {
