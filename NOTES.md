@@ -93,6 +93,7 @@ None.
 - There can be 2,000 stations, each with 10 keys, 20,000 tips in a day and 10 million in all.
 - A station can have 1,000 outages, and 20,000 separate stretches of reported time. Periods that meet
   or overlap are one stretch, so one that joins a stretch is never refused for this. One that would
-  start a stretch too many gets 409 `too_many_stretches`, and its tips can be sent without it.
+  start a stretch too many gets 409 `too_many_stretches`, and its tips can be sent without it. A
+  period that fills a gap makes room again.
 - A logger's request can have 20,000 tips and 2 MB.
 - An export can cover 10,000 station-days by the hour, or 250,000 by the day. A larger one is refused.
