@@ -1,7 +1,10 @@
 # Notes
 
 ## Open questions
-None.
+- With `clock` as `local`, what should become of a time that the station's clocks show twice or skip,
+  such as 01:30 in London on 2026-10-25 or 2026-03-29? The ticket doesn't say. For now the upload is
+  refused, and the volunteer adds an offset to just those times. A guess could count a tip twice, if
+  it was also posted live, or take two tips an hour apart for one, against rules 5 and 6.
 
 ## Rules that must always hold
 1. Every tip falls in exactly one clock hour and one observation day, and a tip exactly at 9:00
@@ -23,10 +26,19 @@ None.
 13. A request's tips and period are saved together or not at all, even in a crash, and survive once
     acknowledged.
 14. No period or outage changes a total.
+15. A time that has its own offset means what it says, whatever `clock` is.
+16. Without `clock`, no time that lacks an offset is ever accepted.
 
 ## Other rules
-- A timestamp without an offset is refused, since it could be either of two hours when the clocks go
-  back.
+- An upload's `clock` says how to read the times that have no offset, in its file and in its `from` and
+  `to`. It's exactly `local`, `Z`, or an offset like `+10:00` or `-03:30`, up to 23:59 either way. An
+  empty one counts as left out, and any other gets 400. It's for that upload alone, it doesn't change
+  what a `date` means, and a post can't have one.
+- A time that's refused only for want of an offset or a `clock` gets a message that mentions `clock`.
+- With `local`, a time that the station's clocks show twice or skip needs its own offset. Without one
+  it gets 400, naming its line (`bad_file`) or its field.
+- A `clock` is taken on trust. A file that's sent again with another one gives other instants, which
+  are other tips.
 - Two timestamps are the same if they name the same instant, to the microsecond.
 - A station's record runs from its first date to its day under way. The first date is from 1900-01-01
   to the day under way, and is the day under way unless a coordinator gives one.
@@ -42,7 +54,8 @@ None.
 - A file needs no fixed columns. It's refused if a tip seems to be hidden in another column: if its
   header has a date and time in it, if a quoted cell runs on into a line that has one, or if a row has
   both more columns and more of them than other rows. A hidden tip can still be missed if its own row
-  is cut off, or if the file's whole rows differ in length, or there are none.
+  is cut off, or if the file's whole rows differ in length, or there are none. With a `clock`, a
+  timestamp that's cut off after its seconds can look whole, and is then read as it stands.
 - An hour lasts 60 minutes and starts on the station's own clock's hour. One that the clocks repeat is
   two rows, told apart by their offsets. Where they change partway through an hour, as on the Chatham
   Islands, that hour runs on through the change.
