@@ -1,0 +1,64 @@
+// Reads a logger's timestamps, which may leave out their offset if we know what its clock shows.
+import error
+import time
+import zone as zones { LocalTime, Zone }
+
+// A clock either stays at one offset from UTC, or follows a zone's local time.
+pub type LoggerClock = fixed(Duration) | local(Zone)
+
+// Reads "Z", or an offset written like "+10:00" or "-03:30". Unlike a timestamp's own offset, it
+// has no shorter forms.
+pub fn parse_offset(text: Str) -> Duration? {
+  if text == "Z" { return 0s }
+  if text.size != "+10:00".size or text[0] is not '+' | '-' or text[3] != ':' { return none }
+  Moment.epoch() - try time.parse("1970-01-01T00:00:00{text}")
+}
+
+// Why a timestamp names no one moment.
+pub type Misreading = malformed | no_offset | repeated | skipped
+
+// What the volunteer has to do about it, in words that follow "must be" or "must start with".
+pub fn Misreading.wanted(self, clock: LoggerClock?) -> error.Sentence {
+  match self {
+    :malformed if clock is none => "a time and its offset, such as 2026-10-25T01:30:00+01:00"
+    :malformed => "a date and a time with its seconds, such as 2026-07-10 08:59:59"
+    :no_offset => "a time and its offset, unless the form has a clock field, such as clock=local or clock=+10:00"
+    :repeated => "a time and its offset, since the station's clocks show this time twice"
+    :skipped => "a time and its offset, since the station's clocks skip this time"
+  }
+}
+
+// Returns the moment that an RFC 3339 timestamp names. With a clock, it may leave out its offset.
+pub fn read(text: Str, clock: LoggerClock?) -> Moment {
+  if time.parse(text) is some(moment) { return moment }
+  if text.slice(17, 19) != "60" { return read_by_clock(text, clock) }
+
+  // Whether there can be a leap second depends on the time in UTC, so find the second before it.
+  before = read_by_clock(with_second(text, "59"), clock)
+  time.parse(with_second(time.format(before), "60")) else fail Misreading.malformed
+}
+
+fn with_second(timestamp: Str, second: Str) -> Text { "{timestamp[..17]}{second}{timestamp[19..]}" }
+
+fn read_by_clock(text: Str, clock: LoggerClock?) -> Moment {
+  shown = time.parse("{text}Z") else fail Misreading.malformed
+  known = clock else fail Misreading.no_offset
+  known.when_showing(shown)
+}
+
+// Returns the moment at which this clock shows what a clock in UTC shows at `shown`. It never
+// guesses, since a wrong guess could count a tip twice, or take two tips for one.
+fn LoggerClock.when_showing(self, shown: Moment) -> Moment {
+  match self {
+    :fixed(offset) => shown - offset
+    :local(zone) => {
+      wall = LocalTime { date: time.date(shown), time: time.time_of_day(shown) }
+      match zone.to_moment(wall) {
+        // A LocalTime has no microseconds, so they're put back.
+        :unique(moment) => moment + (shown - wall.date.at(wall.time))
+        :ambiguous(_, _) => fail Misreading.repeated
+        :skipped(_, _) => fail Misreading.skipped
+      }
+    }
+  }
+}
