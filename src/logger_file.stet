@@ -3,10 +3,11 @@
 import csv
 import error
 import time { Date, TimeOfDay }
+import ./logger_clock { LoggerClock }
 
 // A file with any other row is refused whole, since skipping the row could lose rain unnoticed. So
 // is one that seems to have a tip in another column.
-pub fn read_tips(content: [u8]) -> List<Moment> {
+pub fn read_tips(content: [u8], clock: LoggerClock?) -> List<Moment> {
   text = content.utf8() else fail error.bad_request("the file isn't UTF-8 text", code: "bad_file")
   var rows = csv.reader(text, ','), moments = List<Moment>(), is_first = true
   var shapes = List<Shape>()
@@ -24,10 +25,10 @@ pub fn read_tips(content: [u8]) -> List<Moment> {
       continue
     }
 
-    moment = time.parse(first_cell) else fail bad_line(
-      rows.line,
-      "must start with a time and its offset, such as 2026-10-25T01:30:00+01:00",
-    )
+    moment = logger_clock.read(first_cell, clock) catch e {
+      fail bad_line(rows.line, "must start with {e.wanted(clock)}")
+    }
+
     moments.push(moment)
     shapes.push(Shape { line: rows.line, columns: rows.row.size, times })
   }

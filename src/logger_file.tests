@@ -1,7 +1,7 @@
-fn seconds_in(file: Str) -> List<Int> { read_tips(file).map(moment => moment.seconds()) }
+fn seconds_in(file: Str) -> List<Int> { read_tips(file, none).map(moment => moment.seconds()) }
 
 fn complaint_about(file: [u8]) -> Text {
-  _ = read_tips(file) catch e { return e.public_message() }
+  _ = read_tips(file, none) catch e { return e.public_message() }
   "none"
 }
 
@@ -44,7 +44,7 @@ type Micros = Int where 0 <= it <= 4_000_000_000_000_000
 test "every tip that's written is read back" (tips: List<Micros>, has_header: Bool) {
   moments = tips.map(micros => Moment.epoch() + 1us * micros)
   header = if has_header { "timestamp\n" } else { "" }
-  expect read_tips(header + moments.map(moment => time.format(moment)).join("\n")) == moments
+  expect read_tips(header + moments.map(moment => time.format(moment)).join("\n"), none) == moments
 }
 
 // What a logger writes after each timestamp.
@@ -90,7 +90,7 @@ test "a damaged file is refused, or else gives every tip that can be told from i
 
   // Without one whole row, nothing says what the others should look like.
   file.add("\r\n{rows[damages.size]}")
-  found = read_tips(file) catch _ { return }
+  found = read_tips(file, none) catch _ { return }
   missed = may_be_missed.filter(tip => not found.has(tip))
   expect found == tips.filter(tip => file.contains(time.format(tip)) and not missed.has(tip))
 }
@@ -108,7 +108,7 @@ test "whole rows are read, whatever their other columns hold" {
     "{time.format(tip)}{layout.rest}{if tip == tips[1] { remark } else { usual }}"
   })
 
-  expect read_tips("{header}{rows.join("\n")}") == tips
+  expect read_tips("{header}{rows.join("\n")}", none) == tips
 }
 
 test "no file causes a panic" (file: List<u8>) { _ = complaint_about(file) }

@@ -4,9 +4,11 @@ import error
 import json { Json }
 import multipart
 import time { Date }
+import zone { Zone }
 import server/api_keys
 import server/http { Request, Response, SignedIn }
 import server/verbs { Verbs }
+import ./logger_clock { LoggerClock }
 import ./logger_file
 import ./period { Period }
 import ./periods { Given }
@@ -33,19 +35,44 @@ fn post(logger: SignedIn<Text>, request: Request, posted: PostedTips) -> Respons
 
 fn upload(logger: SignedIn<Text>, request: Request, form: multipart.Form) -> Response {
   [file] = form.files else fail error.bad_request("send exactly one file", code: "bad_file")
-  bad_time: Literal = "must be a time and its offset, such as 2026-10-25T01:30:00+01:00"
-  given = period_given(
-    field_of(form, "from", text => time.parse(text), bad_time),
-    field_of(form, "to", text => time.parse(text), bad_time),
-    field_of(form, "date", text => Date.parse(text), "must be a date, such as 2026-10-25"),
-  )
-  save(logger, request, logger_file.read_tips(file.content), given)
+  clock = clock_in(form, logger)
+  given = period_given(time_in(form, "from", clock), time_in(form, "to", clock), date_in(form))
+  save(logger, request, logger_file.read_tips(file.content, clock), given)
 }
 
-// An empty field counts as left out. Fails with 400 if it's repeated or can't be read.
-fn field_of<T: Plain>(form: multipart.Form, name: Str, parse: fn(Str) -> T?, rule: Literal) -> T? {
-  text = form.fields.get(name) else ""
-  if text.is_empty() { none } else { error.check_field(name, parse(text), rule) }
+// An empty field counts as left out. Fails with 400 if it's repeated.
+fn field_of(form: multipart.Form, name: Str) -> Text? {
+  text = try form.fields.get(name)
+  if text.is_empty() { none } else { text }
+}
+
+fn clock_in(form: multipart.Form, logger: SignedIn<Text>) -> LoggerClock? {
+  text = try field_of(form, "clock")
+  if text == "local" { return LoggerClock.local(zone_of(logger)) }
+  rule: Literal = "must be local, Z or an offset, such as +10:00 or -03:30"
+  LoggerClock.fixed(error.check_field("clock", logger_clock.parse_offset(text), rule))
+}
+
+// A file is read before its change begins, so that other writers don't wait. The zone can't be
+// stale by then, since a station keeps its zone, and its keys go when it does.
+fn zone_of(logger: SignedIn<Text>) -> Zone {
+  state = database.state()  // This comes first, so it has the station of any key that's still live.
+  code = api_keys.team_of(database.members(), logger)
+    else fail error.new(401, "the key has ended", code: "key_ended")
+
+  state.station(code).zone()
+}
+
+fn time_in(form: multipart.Form, name: Str, clock: LoggerClock?) -> Moment? {
+  text = try field_of(form, name)
+  logger_clock.read(text, clock) catch e {
+    fail error.with_field(error.bad_request("must be {e.wanted(clock)}"), name)
+  }
+}
+
+fn date_in(form: multipart.Form) -> Date? {
+  text = try field_of(form, "date")
+  error.check_field("date", Date.parse(text), "must be a date, such as 2026-10-25")
 }
 
 fn period_given(from: Moment?, to: Moment?, date: Date?) -> Given? {

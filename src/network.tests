@@ -68,6 +68,8 @@ pub fn pair(from: Str, to: Str) -> List<(Text, Text)> { [("from", from), ("to", 
 
 pub fn whole_day(date: Str) -> List<(Text, Text)> { [("date", date)] }
 
+pub fn clock_field(clock: Str) -> List<(Text, Text)> { [("clock", clock)] }
+
 pub fn mark_outage(
   coordinator: TestClient,
   code: Str,
