@@ -5,8 +5,8 @@ import csv
 import time
 import server/scenarios { Reply, TestClient, power_loss, start }
 import ./network {
-  log_in, mark_outage, move_first_date, pair, post_period, set_up_station, upload_files, whole_day,
-  with_server,
+  clock_field, log_in, mark_outage, move_first_date, pair, post_period, set_up_station,
+  upload_files, whole_day, with_server,
 }
 
 // One code starts with the other, so their tips are next to each other in the table. `edges` are
@@ -28,7 +28,17 @@ table Flaw  | timestamp: Str         | status: Int {
   future    | "2030-01-01T00:00:00Z" | 422
 }
 
-type Route = live | file | file_with_header
+table Dial | field: Str {
+  local    | "local"
+  utc      | "Z"
+  east     | "+10:00"
+  west     | "-03:30"
+}
+
+// A logger's clock, and which of its times it gives an offset anyway.
+data Clocked { dial: Dial, has_offset_on_the_hour: Bool }
+
+type Route = live | file | file_with_header | file_by(Clocked)
 data Batch { gauge: Gauge, route: Route, tips: DrawnTips }
 type FirstDay = Int where 0 <= it <= 3   // in days after 2026-10-24
 type DayNumber = Int where 0 <= it <= 2  // the same
@@ -52,6 +62,34 @@ fn DrawnTip.moment(self) -> Moment {
 
 fn Batch.moments(self) -> List<Moment> { @tips.map(tip => tip.moment()) }
 
+const london_goes_back = midnight + 49h
+
+// Returns none for a time that the logger writes with its offset.
+fn Batch.offset_left_out(self, moment: Moment) -> Duration? {
+  :file_by(clocked) = @route else return none
+  if clocked.has_offset_on_the_hour and moment.micros() % 3_600_000_000 == 0 { return none }
+  match (clocked.dial, @gauge) {
+    (:local, :london) => if moment < london_goes_back { 1h } else { 0h }
+    (:local, :boston) => -4h
+    (:utc, _) => 0h
+    (:east, _) => 10h
+    (:west, _) => -210m
+  }
+}
+
+fn Batch.written(self, moment: Moment) -> Text {
+  offset = @offset_left_out(moment) else return time.format(moment)
+  time.format(moment + offset).trim_suffix("Z").replace("T", " ")
+}
+
+// Whether the moment is written in a way that could mean another.
+fn Batch.is_unclear(self, moment: Moment) -> Bool {
+  @route is :file_by(Clocked { dial: :local, .. })
+    and @gauge == :london
+    and @offset_left_out(moment) is not none
+    and london_goes_back - 1h <= moment < london_goes_back + 1h
+}
+
 data Span { gauge: Gauge, from: Moment, to: Moment }
 
 fn Span.has(self, gauge: Gauge, moment: Moment) -> Bool {
@@ -67,9 +105,9 @@ fn DrawnTime.span(self, gauge: Gauge) -> Span {
   Span { gauge, from: min(a, b), to: max(a, b) }
 }
 
-fn DrawnTime.fields(self, gauge: Gauge) -> List<(Text, Text)> {
+fn DrawnTime.fields(self, batch: Batch) -> List<(Text, Text)> {
   if self is :day(day) { return whole_day("2026-10-{24 + day}") }
-  pair(time.format(@span(gauge).from), time.format(@span(gauge).to))
+  pair(batch.written(@span(batch.gauge).from), batch.written(@span(batch.gauge).to))
 }
 
 data Model {
@@ -79,10 +117,19 @@ data Model {
   first_days: List<Int> = [0, 0],
 }
 
+// Returns the code of the 400, if the request can't be read.
+fn Batch.misreading(self, period: DrawnTime?) -> Str? {
+  if period is some(:between(one, other)) {
+    ends = [one.moment(), other.moment()]
+    if ends[0] == ends[1] or ends.any(end => @is_unclear(end)) { return "bad_request" }
+  }
+
+  if @moments().any(tip => @is_unclear(tip)) { "bad_file" } else { none }
+}
+
 fn Model.refusal(self, batch: Batch, period: Span?) -> Str? {
   record_start = midnight + 1h * batch.gauge.edges[@first_days[Int(batch.gauge)]]
   if period is some(span) {
-    if span.from == span.to { return "bad_request" }
     if span.from < record_start { return "before_record" }
     if batch.moments().any(tip => not span.has(batch.gauge, tip)) { return "outside_period" }
   }
@@ -93,7 +140,7 @@ fn Model.refusal(self, batch: Batch, period: Span?) -> Str? {
 fn Model.check_send(edit self, logger: TestClient, batch: Batch, drawn: DrawnTime?) {
   period = drawn.map(it => it.span(batch.gauge))
   reply = send(logger, batch, drawn)
-  if @refusal(batch, period) is some(code) {
+  if (batch.misreading(drawn) else @refusal(batch, period)) is some(code) {
     expect reply.text_at("error") == code
     return
   }
@@ -121,11 +168,14 @@ fn Model.status(self, span: Span) -> Str {
 }
 
 fn send(logger: TestClient, batch: Batch, period: DrawnTime?, last_rows: List<Text> = []) -> Reply {
-  rows = batch.moments().map(moment => time.format(moment)) + last_rows
-  fields = period.map(it => it.fields(batch.gauge)) else []
+  rows = batch.moments().map(moment => batch.written(moment)) + last_rows
+  fields = period.map(it => it.fields(batch)) else []
   match batch.route {
     :live => post_period(logger, fields, rows)
     :file => upload_files(logger, [rows.join("\n")], fields)
+    :file_by(clocked) => {
+      upload_files(logger, [rows.join("\n")], fields + clock_field(clocked.dial.field))
+    }
     :file_with_header => {
       lines = rows.map(row => "{row},3.1\r\n")
       upload_files(logger, ["timestamp,volts\r\n{lines.join("")}"], fields)
@@ -192,9 +242,11 @@ test "the server agrees with plain lists of tips, periods and outages" (actions:
       match action {
         :send(batch) => model.check_send(loggers[Int(batch.gauge)], batch, none)
         :send_flawed(batch, flaw, period) => {
+          // With a clock, a missing offset is no flaw.
+          if flaw == :no_offset and batch.route is :file_by(_) { continue }
           refusal = send(loggers[Int(batch.gauge)], batch, period, [flaw.timestamp])
-          is_empty = period.map(it => it.span(batch.gauge)) is some(span) and span.from == span.to
-          expect refusal.status() == if is_empty { 400 } else { flaw.status }
+          expect refusal.status()
+            == if batch.misreading(period) is none { flaw.status } else { 400 }
         }
         :report(batch, period) => {
           tips = batch.tips.filter(tip => period.span(batch.gauge).has(batch.gauge, tip.moment()))
