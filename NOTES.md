@@ -54,8 +54,9 @@
 - A file needs no fixed columns. It's refused if a tip seems to be hidden in another column: if its
   header has a date and time in it, if a quoted cell runs on into a line that has one, or if a row has
   both more columns and more of them than other rows. A hidden tip can still be missed if its own row
-  is cut off, or if the file's whole rows differ in length, or there are none. With a `clock`, a
-  timestamp that's cut off after its seconds can look whole, and is then read as it stands.
+  is cut off, or if the file's whole rows differ in length, or there are none.
+- A torn timestamp that still looks whole is read as it stands. That's likelier with a `clock`, where
+  one that has lost its offset or some of its fraction looks whole.
 - An hour lasts 60 minutes and starts on the station's own clock's hour. One that the clocks repeat is
   two rows, told apart by their offsets. Where they change partway through an hour, as on the Chatham
   Islands, that hour runs on through the change.

@@ -70,13 +70,20 @@ fn damaged(row: Str, damage: Damage) -> Text {
 
 fn tip_in_minute(minute: Int) -> Moment { Moment.from_seconds(1_769_904_000) + 1m * minute }
 
+// A logger that has an offset leaves it out.
+fn stamp(tip: Moment, offset: Duration?) -> Text {
+  ahead = offset else return time.format(tip)
+  time.format(tip + ahead).trim_suffix(".000Z").replace("T", " ")
+}
+
 test "a damaged file is refused, or else gives every tip that can be told from its other cells" (
   layout: Layout,
   header_damage: Damage?,
   damages: List<Damage>,
 ) {
+  offset = each(none, some(10h))
   tips = List.filled_by(damages.size + 1, minute => tip_in_minute(minute))
-  rows = tips.map(tip => "{time.format(tip)}{layout.rest}")
+  rows = tips.map(tip => "{stamp(tip, offset)}{layout.rest}")
   var file = header_damage.map(damage => damaged(layout.header, damage)) else ""
 
   // A row that's cut off, and is on the same line as another, may look like that one's last cell.
@@ -90,9 +97,24 @@ test "a damaged file is refused, or else gives every tip that can be told from i
 
   // Without one whole row, nothing says what the others should look like.
   file.add("\r\n{rows[damages.size]}")
-  found = read_tips(file, none) catch _ { return }
+  var found = read_tips(file, offset.map(it => LoggerClock.fixed(it))) catch _ { return }
+
+  // A torn timestamp and the start of the next can make a line that's a whole timestamp itself.
+  whole_lines =
+    file.lines().filter_map(line => time.parse(if offset is none { line } else { "{line}+10:00" }))
+  found.retain(tip => tips.has(tip) or not whole_lines.has(tip))
+
   missed = may_be_missed.filter(tip => not found.has(tip))
-  expect found == tips.filter(tip => file.contains(time.format(tip)) and not missed.has(tip))
+  expect found == tips.filter(tip => file.contains(stamp(tip, offset)) and not missed.has(tip))
+}
+
+test "a torn timestamp that looks whole is read as it stands" {
+  expect read_tips("2026-02-01T00:00:00." + "2026-02", none) == [tip_in_minute(120) + 202_600us]
+
+  utc = LoggerClock.fixed(0s)
+  expect read_tips("2026-02-01 00:00:" + "20", utc) == [tip_in_minute(0) + 20s]
+  expect read_tips("2026-02-01 00:00:00.2", utc) == [tip_in_minute(0) + 200ms]
+  expect read_tips("2026-02-01 00:00:00" + "2026-02-01 00:01:00", utc) fails error.Error { .. }
 }
 
 test "whole rows are read, whatever their other columns hold" {
