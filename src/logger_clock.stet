@@ -2,13 +2,17 @@
 import error
 import time
 import zone as zones { LocalTime, Zone }
+import ./days
+
+// How far a clock is ahead of UTC.
+pub type Offset = Duration where -24h < it < 24h
 
 // A clock either stays at one offset from UTC, or follows a zone's local time.
-pub type LoggerClock = fixed(Duration) | local(Zone)
+pub type LoggerClock = fixed(Offset) | local(Zone)
 
 // Reads "Z", or an offset written like "+10:00" or "-03:30". Unlike a timestamp's own offset, it
 // has no shorter forms.
-pub fn parse_offset(text: Str) -> Duration? {
+pub fn parse_offset(text: Str) -> Offset? {
   if text == "Z" { return 0s }
   if text.size != "+10:00".size or text[0] is not '+' | '-' or text[3] != ':' { return none }
   Moment.epoch() - try time.parse("1970-01-01T00:00:00{text}")
@@ -30,25 +34,63 @@ pub fn Misreading.wanted(self, clock: LoggerClock?) -> error.Sentence {
 
 // Returns the moment that an RFC 3339 timestamp names. With a clock, it may leave out its offset.
 pub fn read(text: Str, clock: LoggerClock?) -> Moment {
+  // A time that has its own offset means what it says, whatever the clock.
+  claim if time.parse(text) is some(moment) { succeeds and result == moment }
+
+  // Without a clock, no other time is accepted.
+  claim if clock is none and time.parse(text) is none { fails }
+
+  // Apart from a leap second, any other is only read as the one moment when the clock showed it.
+  claim if succeeds and time.parse(text) is none and text.slice(17, 19) != "60" {
+    clock is some(known) and shown_in(text) is some(shown) and known.only_shows(shown, result)
+  }
+
   if time.parse(text) is some(moment) { return moment }
   if text.slice(17, 19) != "60" { return read_by_clock(text, clock) }
 
   // Whether there can be a leap second depends on the time in UTC, so find the second before it.
   before = read_by_clock(with_second(text, "59"), clock)
-  time.parse(with_second(time.format(before), "60")) else fail Misreading.malformed
+  if time.parse(with_second(time.format(before), "60")) is none { fail Misreading.malformed }
+  before + 1s
 }
 
 fn with_second(timestamp: Str, second: Str) -> Text { "{timestamp[..17]}{second}{timestamp[19..]}" }
 
+// Reads a timestamp that has no offset, as if it were in UTC.
+fn shown_in(text: Str) -> Moment? { time.parse("{text}Z") }
+
 fn read_by_clock(text: Str, clock: LoggerClock?) -> Moment {
-  shown = time.parse("{text}Z") else fail Misreading.malformed
+  shown = shown_in(text) else fail Misreading.malformed
   known = clock else fail Misreading.no_offset
   known.when_showing(shown)
+}
+
+// Whether this clock shows at `moment`, and at no other, what a clock in UTC shows at `shown`. The
+// zone library works in whole milliseconds.
+spec fn LoggerClock.only_shows(self, shown: Moment, moment: Moment) -> Bool {
+  match self {
+    :fixed(offset) => moment.micros() + offset.micros() == shown.micros()
+    :local(zone) => if days.is_in_proved_years(time.date(shown)) {
+      wall = LocalTime { date: time.date(shown), time: time.time_of_day(shown) }
+      finer = shown - wall.date.at(wall.time)
+      0s <= finer < 1ms and zone.shows(moment - finer, wall) and every other: Moment {
+        if zone.shows(other, wall) { other == moment - finer }
+      }
+    }
+  }
 }
 
 // Returns the moment at which this clock shows what a clock in UTC shows at `shown`. It never
 // guesses, since a wrong guess could count a tip twice, or take two tips for one.
 fn LoggerClock.when_showing(self, shown: Moment) -> Moment {
+  proved require time.min_millis <= shown.ms() <= time.max_millis
+  claim if succeeds { @only_shows(shown, result) }
+
+  // A time that the clock shows just once is never refused.
+  claim every moment: Moment {
+    if days.is_in_proved_years(time.date(shown)) and @only_shows(shown, moment) { succeeds }
+  }
+
   match self {
     :fixed(offset) => shown - offset
     :local(zone) => {
