@@ -1,3 +1,4 @@
+import sim
 import tasks
 import time
 import server/scenarios { Reply, TestClient, anonymous, power_loss, start, wait }
@@ -263,6 +264,7 @@ test "a local file is refused if its station is replaced while it's arriving" wi
   with_server(() => {
     admin = log_in("admin")
     logger = set_up_station(admin, "kew", "Europe/London").with_slow_body(delay)
+    sim.set_max_delay(1ms)  // A coordinator who's resumed later could come after the whole upload.
     statuses = simulate(only: [], () => tasks.map_index(2, task => {
       if task == 0 {
         return upload_files(logger, ["2027-02-01 20:00:00"], clock_field("local")).status()
