@@ -22,12 +22,23 @@ def fullest_day():
     return [nine_am + timedelta(seconds=4.5 * i) for i in range(MAX_TIPS)]
 
 
+def as_in_london(tip):
+    """That day's local time, with an offset only in the two hours that look alike."""
+    change, hour = datetime(2025, 10, 26, 1, tzinfo=timezone.utc), timedelta(hours=1)
+    if change - hour <= tip < change + hour:
+        return tip
+    return (tip + hour if tip < change else tip).replace(tzinfo=None)
+
+
 def send_fullest_day(admin):
     logger = add_logger(admin, "kew", "Europe/London")
     tips = fullest_day()
     with ThreadPoolExecutor(3) as pool:
         assert sum(pool.map(lambda _: upload(logger, tips), range(3))) == MAX_TIPS
     assert post(logger, tips)["duplicates"] == MAX_TIPS
+
+    # These notes bring the file close to its 2 MB.
+    assert upload(logger, map(as_in_london, tips), clock="local", note="n" * 72) == 0
     assert post(logger, [tips[0] + timedelta(seconds=1)], 409)["error"] == "too_many_tips"
 
 
