@@ -52,3 +52,57 @@ hurt a user. The worst come first. kew is in Europe/London, with a bucket of 2.
    until it's given an offset by hand. This is the open question in NOTES.md.
 8. **A leap second counts as the second after it.** In Asia/Tokyo, 2017-01-01T08:59:60+09:00 is in the
    day that opens at 9:00, and a tip at 9:00 exactly is then a duplicate.
+
+## 2027-01-07, a second review, at 9d59f70
+
+**No bug found.** This one looked where the first didn't, again on the built program:
+- The storm page's script at its real speed, in the stand-in tab of test/tab.mjs. It showed a tip at
+  once and a silence within 30 s, and gave no false warning in 95 s of dry weather. It warned 45 s after
+  the server froze, recovered from that and from a restart, and left for sign-in after a new password.
+- The page's figures, marks, times, order and each chart's sum, for 300 stations in 10 zones, with tips
+  ahead of the clock, periods, outages and records that start today. All agreed with a model in Python.
+- The 18,298 days from 1900 to 2019 on which the clocks changed, in 310 zones, against Python's
+  zoneinfo. Both found the same days irregular. Hours were labelled differently on 52 old days whose
+  offsets have seconds, which the program doesn't print, and on 35 in Brazil, Bogotá and Tehran. Those
+  look like changes in the zone rules (2026f here, 2025b in Python), but that wasn't confirmed.
+- 2,000 stations with 6.8 million tips, on four cores and on one, under 30 to about 1,500 posts a
+  second, while pages, sheets of 244,000 rows and files of 20,000 tips were under way. Nothing was
+  refused, and no post took over 0.3 s. Nor was any of 60 files of nearly 2 MB, sent at once.
+- 1,020 loggers' requests that hung up without waiting, and all were saved. Also HTTP/1.0, pipelined
+  posts, a form sent a byte to a chunk, and unusual spellings of times, zones and ids.
+- Data files that couldn't grow. Uploads then got 507, and after a kill just the acknowledged ones were
+  there, each with its period.
+- An upgrade from a killed build of 143ed76, with 500,000 tips and some as early as the year 0. Its
+  hourly sheet for 2026, keys and session were kept. The old build then didn't start, and did no harm.
+- A browser's headers and stale cookies, restarts with other admin settings, and outages from the year
+  0 to 9999.
+
+Not tried: a real browser, a TLS proxy, the page during a change of the clocks, and a rebuild with other
+zone rules.
+
+### For the owner to decide
+None of these breaks a written rule, or is in the list above. The worst come first, and kew is as above.
+
+1. **Every row is one tip, even if the file says otherwise.** Some loggers write a count for each
+   interval. With the `date` 2026-07-21, the header `timestamp,tips` and the rows
+   `2026-07-20T10:00:00Z,0`, `2026-07-20T11:00:00Z,0` and `2026-07-20T12:00:00Z,7` give a `complete` day
+   of 0.6 mm, where 1.4 fell. README.md says that other columns are ignored. Should this be refused?
+2. **A tip counts twice if its post and its file differ in precision.** A post of
+   2026-07-22T10:00:00.250Z, and then the one row `2026-07-22T10:00:00Z` with the `date` 2026-07-23, give
+   a `complete` day of 2 tips, for good. The file said that it had all the day's tips. Should the reply
+   warn when a period has saved tips that its request lacks?
+3. **An admin can never be shut out.** The way back from a lost or stolen admin account is to restart
+   with a new `ADMIN_NAME`, which README.md doesn't say. The new admin then gets 403 `outranked` for
+   `DELETE /coordinators/:id` on the old one, who can still log in and add coordinators.
+4. **A dry station's record can be removed by one request.** A station with 31 `complete` days and no
+   tips gets 204 for `DELETE /stations/:code`. NOTES.md says that its periods go with it, but they're
+   observations too. Should they keep a station from being removed, as tips do?
+5. **An upload under a used `Idempotency-Key` always gets 409 `already_done`.** That's so for a repeat,
+   and also for another day's file, which isn't saved. So a logger that uses its file's name as the key
+   may drop a file that was never taken. A post gets its first reply, or else 409 `key_reused`.
+6. **A logger that posts tips without periods is always "silent",** even beside a "Last tip" of this
+   minute, and all its figures have question marks. That follows NOTES.md, but may mislead in a storm.
+7. **A `date` in an upload's URL is ignored, with no warning.** `POST /uploads?date=2026-08-11` saves the
+   file's tips and gets 200, but the day stays `partial`.
+8. **"Sign out" shows bare JSON if the session has already ended,** as it may have in another tab. The
+   reply is 401 `bad_key`, with no way back to the sign-in form.
