@@ -1,10 +1,7 @@
 # Notes
 
 ## Open questions
-- With `clock` as `local`, what should become of a time that the station's clocks show twice or skip,
-  such as 01:30 in London on 2026-10-25 or 2026-03-29? The ticket doesn't say. For now the upload is
-  refused, and the volunteer adds an offset to just those times. A guess could count a tip twice, if
-  it was also posted live, or take two tips an hour apart for one, against rules 5 and 6.
+None.
 
 ## Rules that must always hold
 1. Every tip falls in exactly one clock hour and one observation day, and a tip exactly at 9:00
