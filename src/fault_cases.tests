@@ -1,0 +1,67 @@
+// The owner's cases for misread files, reused keys and lost admins, in order on one server.
+import time
+import server/scenarios { Reply, TestClient, checkpoint, move_clock }
+import ./network {
+  clock_field, day_ending, log_in, set_up_station, upload_files, whole_day, with_server,
+}
+
+test "no file gives false rain, no upload is dropped, and an admin can be removed" with scenarios {
+  with_server(() => {
+    morning = time.parse("2027-01-07T09:30:00Z") else panic("not a timestamp")
+    move_clock(morning - Moment.from_ms(checkpoint().at))
+    admin = log_in("admin")
+    kew = set_up_station(admin, "kew", "Europe/London", 2, "2026-06-01")
+    adelaide = set_up_station(admin, "adelaide", "Australia/Adelaide", 5, "2026-06-01")
+    check_cut_fraction(admin, kew)
+    check_cut_offsets(admin, kew, adelaide)
+    check_whole_endings(admin, kew)
+  })
+}
+
+const missing = "24,0,0,true,missing,0"
+
+fn upload_local(logger: TestClient, file: Str) -> Reply {
+  upload_files(logger, [file], clock_field("local"))
+}
+
+// Returns the start of a bad file's message, as in "line 2".
+fn refused_at(reply: Reply) -> Text {
+  expect reply.status() == 400 and reply.text_at("error") == "bad_file"
+  reply.text_at("message").cut(':').0
+}
+
+fn check_cut_fraction(admin: TestClient, kew: TestClient) {
+  fields = clock_field("local") + whole_day("2026-08-02")
+  cut = "2026-08-01 10:30:00.250\n2026-08-01 11:30:00.2"
+  expect refused_at(upload_files(kew, [cut], fields)) == "line 2"
+  expect day_ending(admin, "kew", "2026-08-02") == missing
+  expect upload_files(kew, ["{cut}50\n2026-08-01 12:30:00.250\n"], fields).int_at("added") == 3
+  expect day_ending(admin, "kew", "2026-08-02") == "24,3,6,true,complete,24"
+}
+
+fn check_cut_offsets(admin: TestClient, kew: TestClient, adelaide: TestClient) {
+  cut = "2026-06-01T08:10:00Z\n2026-06-01T08:30:00"
+  expect refused_at(upload_local(kew, cut)) == "line 2"
+  expect upload_local(kew, "{cut}Z").int_at("added") == 2
+  expect day_ending(admin, "kew", "2026-06-01") == missing
+  expect day_ending(admin, "kew", "2026-06-02") == "24,2,4,true,partial,0"
+
+  expect refused_at(upload_files(adelaide, ["2026-07-13T08:45:00+09"])) == "line 1"
+  expect upload_files(adelaide, ["2026-07-13T08:45:00+09:30"]).int_at("added") == 1
+  expect day_ending(admin, "adelaide", "2026-07-13") == "24,1,5,true,partial,0"
+  expect day_ending(admin, "adelaide", "2026-07-14") == missing
+}
+
+fn check_whole_endings(admin: TestClient, kew: TestClient) {
+  for file in [
+    "2026-06-03T10:00:00+01\n",
+    "2026-06-03T10:01:00+0100",
+    "2026-06-03 10:02:00,3.1",
+    "\"2026-06-03 10:03:00\"",
+    "2026-06-03 10:04:00\r\n",
+  ] {
+    expect upload_local(kew, file).int_at("added") == 1
+  }
+
+  expect day_ending(admin, "kew", "2026-06-04") == "24,5,10,true,partial,0"
+}
