@@ -108,6 +108,63 @@ test "a damaged file is refused, or else gives every tip that can be told from i
   expect found == tips.filter(tip => file.contains(stamp(tip, offset)) and not missed.has(tip))
 }
 
+table Fraction | written: Str | length: Duration {
+  whole        | ""           | 0s
+  tenths       | ".5"         | 500ms
+  millis       | ".250"       | 250ms
+  nanos        | ".123456789" | 123_456us
+}
+
+// The logger's own clock is ten hours ahead.
+table Suffix | written: Str | ahead: Duration {
+  left_out   | ""           | 10h
+  utc        | "Z"          | 0h
+  small_utc  | "z"          | 0h
+  hours      | "+09"        | 9h
+  packed     | "+0930"      | 570m
+  east       | "+09:30"     | 570m
+  west       | "-03:30"     | -210m
+}
+
+table Wrapping | before: Str | after: Str {
+  plain        | ""          | ""
+  quotes       | "\""        | "\""
+  spaces       | " "         | " "
+}
+
+data Spelling { fraction: Fraction, suffix: Suffix, wrapping: Wrapping }
+
+fn Spelling.cell(self, minute: Int) -> Text {
+  timestamp = "{stamp(tip_in_minute(minute), @suffix.ahead)}{@fraction.written}{@suffix.written}"
+  "{@wrapping.before}{timestamp}{@wrapping.after}"
+}
+
+fn Spelling.tip(self, minute: Int) -> Moment { tip_in_minute(minute) + @fraction.length }
+
+const ten_ahead = LoggerClock.fixed(10h)
+
+type Spellings = List<Spelling> where it.size <= 4
+
+test "a good file that's cut off at any byte is refused, or gives just its first tips" (
+  layout: Layout,
+  spellings: Spellings,
+  has_byte_order_mark: Bool,
+) {
+  line_end = each("\n", "\r\n")
+  var file = if has_byte_order_mark { "\u{feff}" } else { "" }, tips = List<Moment>()
+  if layout != :bare { file.add("{layout.header}{line_end}") }
+  for minute, spelling in spellings {
+    file.add("{spelling.cell(minute)}{layout.rest}{line_end}")
+    tips.push(spelling.tip(minute))
+    expect read_tips(file, ten_ahead) == tips
+  }
+
+  for size in 0..file.size {
+    found = read_tips(file.bytes[..size], ten_ahead) catch _ { continue }
+    expect found == tips.first_items(found.size)
+  }
+}
+
 test "a torn timestamp that looks whole is read as it stands" {
   expect read_tips("2026-02-01T00:00:00." + "2026-02", none) == [tip_in_minute(120) + 202_600us]
 
