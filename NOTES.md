@@ -25,6 +25,7 @@ None.
 14. No period or outage changes a total.
 15. A time that has its own offset means what it says, whatever `clock` is.
 16. Without `clock`, no time that lacks an offset is ever accepted.
+17. If a good file is cut off at any byte, it's refused, or gives only tips that the whole file gives.
 
 ## Other rules
 - An upload's `clock` says how to read the times that have no offset, in its file and in its `from` and
@@ -52,8 +53,9 @@ None.
   header has a date and time in it, if a quoted cell runs on into a line that has one, or if a row has
   both more columns and more of them than other rows. A hidden tip can still be missed if its own row
   is cut off, or if the file's whole rows differ in length, or there are none.
-- A torn timestamp that still looks whole is read as it stands. That's likelier with a `clock`, where
-  one that has lost its offset or some of its fraction looks whole.
+- A torn timestamp that still looks whole is read as it stands, if anything follows it, even a space or
+  a closing quote. That's likelier with a `clock`, where one that has lost its offset or some of its
+  fraction looks whole.
 - An hour lasts 60 minutes and starts on the station's own clock's hour. One that the clocks repeat is
   two rows, told apart by their offsets. Where they change partway through an hour, as on the Chatham
   Islands, that hour runs on through the change.

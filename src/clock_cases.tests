@@ -2,8 +2,8 @@
 import time
 import server/scenarios { Reply, TestClient, checkpoint, move_clock }
 import ./network {
-  clock_field, day_ending, log_in, pair, post_tips, set_up_station, upload_files, whole_day,
-  with_server,
+  clock_field, day_ending, file_of, log_in, pair, post_tips, set_up_station, upload_files,
+  whole_day, with_server,
 }
 
 test "files without offsets are read by their loggers' clocks" with scenarios {
@@ -23,7 +23,7 @@ test "files without offsets are read by their loggers' clocks" with scenarios {
 }
 
 fn upload(logger: TestClient, clock: Str, rows: [Text], period: List<(Text, Text)> = []) -> Reply {
-  upload_files(logger, [rows.join("\n")], clock_field(clock) + period)
+  upload_files(logger, [file_of(rows)], clock_field(clock) + period)
 }
 
 fn counts(receipt: Reply) -> (Int, Int) { (receipt.int_at("added"), receipt.int_at("duplicates")) }
@@ -72,7 +72,7 @@ fn check_record(admin: TestClient, kew: TestClient) {
 
 fn check_refusals(admin: TestClient, kew: TestClient) {
   row = "2026-08-05 10:30:00"
-  for reply in [upload_files(kew, [row]), upload(kew, "", [row])] {
+  for reply in [upload_files(kew, [file_of([row])]), upload(kew, "", [row])] {
     expect refusal(reply) == "400 bad_file" and reply.text_at("message").starts_with("line 1:")
     expect reply.text_at("message").contains("clock")
   }

@@ -6,7 +6,7 @@ import time { Date, TimeOfDay }
 import ./logger_clock { LoggerClock }
 
 // A file with any other row is refused whole, since skipping the row could lose rain unnoticed. So
-// is one that seems to have a tip in another column.
+// is one that seems to have a tip in another column, or that may have been cut off in a timestamp.
 pub fn read_tips(content: [u8], clock: LoggerClock?) -> List<Moment> {
   text = content.utf8() else fail error.bad_request("the file isn't UTF-8 text", code: "bad_file")
   var rows = csv.reader(text, ','), moments = List<Moment>(), is_first = true
@@ -30,14 +30,33 @@ pub fn read_tips(content: [u8], clock: LoggerClock?) -> List<Moment> {
     }
 
     moments.push(moment)
-    shapes.push(Shape { line: rows.line, columns: rows.row.size, times })
+    shapes.push(Shape { line: rows.line, timestamp: first_cell, columns: rows.row.size, times })
   }
 
   if find_joined_rows(shapes) is some(line) { fail joined_rows(line) }
+  if shapes.last() is some(last) and may_be_cut_off(text, last) {
+    fail bad_line(
+      last.line,
+      "the file may be cut off here, so send all of it, with a line end after its last row",
+    )
+  }
+
   moments
 }
 
-data Shape { line: Int, columns: Int, times: Int }
+data Shape { line: Int, timestamp: Text, columns: Int, times: Int }
+
+const whole_seconds = "2026-10-25T01:30:00".size
+const in_fraction = ascii_set(".0123456789")
+
+// A timestamp that has lost its offset, its offset's minutes or some of its fraction still looks
+// whole. Only what follows it shows that it is.
+fn may_be_cut_off(file: Str, last_row: Shape) -> Bool {
+  timestamp = last_row.timestamp
+  offset = timestamp[timestamp.bytes.skip(whole_seconds, in_fraction)..]
+  could_go_on = offset.is_empty() or offset.size == "+09".size
+  could_go_on and last_row.columns == 1 and file.ends_with(timestamp)
+}
 
 // A logger that loses power partway through a row writes its next on the same line. A whole row may
 // have an extra column, or an extra time, so it takes both to tell.

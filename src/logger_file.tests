@@ -1,7 +1,7 @@
 fn seconds_in(file: Str) -> List<Int> { read_tips(file, none).map(moment => moment.seconds()) }
 
-fn complaint_about(file: [u8]) -> Text {
-  _ = read_tips(file, none) catch e { return e.public_message() }
+fn complaint_about(file: [u8], clock: LoggerClock? = none) -> Text {
+  _ = read_tips(file, clock) catch e { return e.public_message() }
   "none"
 }
 
@@ -96,7 +96,7 @@ test "a damaged file is refused, or else gives every tip that can be told from i
   }
 
   // Without one whole row, nothing says what the others should look like.
-  file.add("\r\n{rows[damages.size]}")
+  file.add("\r\n{rows[damages.size]}\r\n")
   var found = read_tips(file, offset.map(it => LoggerClock.fixed(it))) catch _ { return }
 
   // A torn timestamp and the start of the next can make a line that's a whole timestamp itself.
@@ -165,13 +165,41 @@ test "a good file that's cut off at any byte is refused, or gives just its first
   }
 }
 
-test "a torn timestamp that looks whole is read as it stands" {
-  expect read_tips("2026-02-01T00:00:00." + "2026-02", none) == [tip_in_minute(120) + 202_600us]
+test "a last row needs no line end, unless its timestamp is bare and could go on" {
+  spelling = Spelling {
+    fraction: each(Fraction.all),
+    suffix: each(Suffix.all),
+    wrapping: each(Wrapping.all),
+  }
+
+  // The first row is the same, so that it could be mistaken for the last.
+  (cell, tip) = (spelling.cell(0), spelling.tip(0))
+  file = "{cell}\n{cell}"
+  for after in ["\n", "\r\n", "\n ", ",", ",3.1"] {
+    expect read_tips("{file}{after}", ten_ahead) == [tip, tip]
+  }
+
+  if spelling.wrapping == :plain and spelling.suffix is :left_out | :hours {
+    complaint = complaint_about(file, ten_ahead)
+    expect complaint.starts_with("line 2: the file may be cut off")
+      and complaint.contains("line end")
+  } else {
+    expect read_tips(file, ten_ahead) == [tip, tip]
+  }
+}
+
+test "a last row may end with a cell that repeats its timestamp" {
+  row = "2026-02-01T09:00:00+09"
+  expect read_tips("{row},{row}", none) == [tip_in_minute(0)]
+}
+
+test "a torn timestamp that looks whole is read as it stands, if its line ends" {
+  expect read_tips("2026-02-01T00:00:00." + "2026-02\n", none) == [tip_in_minute(120) + 202_600us]
 
   utc = LoggerClock.fixed(0s)
-  expect read_tips("2026-02-01 00:00:" + "20", utc) == [tip_in_minute(0) + 20s]
-  expect read_tips("2026-02-01 00:00:00.2", utc) == [tip_in_minute(0) + 200ms]
-  expect read_tips("2026-02-01 00:00:00" + "2026-02-01 00:01:00", utc) fails error.Error { .. }
+  expect read_tips("2026-02-01 00:00:" + "20\n", utc) == [tip_in_minute(0) + 20s]
+  expect read_tips("2026-02-01 00:00:00.2\n", utc) == [tip_in_minute(0) + 200ms]
+  expect read_tips("2026-02-01 00:00:00" + "2026-02-01 00:01:00\n", utc) fails error.Error { .. }
 }
 
 test "whole rows are read, whatever their other columns hold" {

@@ -194,7 +194,7 @@ test "a local time that the clocks repeat or skip refuses its upload, until it h
     admin = log_in("admin")
     logger = set_up_station(admin, "kew", "Europe/London")
     (local, early, late) = (clock_field("local"), "{date} 00:59:59.999999", "{date} 02:00:00")
-    by_row = upload_files(logger, ["{early}\n{unclear}\n{late}"], local + whole_day(date))
+    by_row = upload_files(logger, ["{early}\n{unclear}\n{late}\n"], local + whole_day(date))
     expect by_row.status() == 400 and by_row.text_at("error") == "bad_file"
     expect by_row.text_at("message").starts_with("line 2:") and by_row.contains(reason)
     for (field, period) in [("from", pair(unclear, late)), ("to", pair(early, unclear))] {
@@ -204,7 +204,7 @@ test "a local time that the clocks repeat or skip refuses its upload, until it h
     }
 
     expect day_ending(admin, "kew", date).ends_with(",0,0,true,missing,0")
-    _ = upload_files(logger, ["{early}\n{unclear}Z\n{late}"], local + whole_day(date))
+    _ = upload_files(logger, ["{early}\n{unclear}Z\n{late}\n"], local + whole_day(date))
     expect day_ending(admin, "kew", date) == ending
   })
 }
@@ -214,11 +214,11 @@ test "a clock is given once, is for its own upload alone, and doesn't move a dat
     admin = log_in("admin")
     logger = set_up_station(admin, "kew")
     (row, clock) = ("2027-02-01 04:00:00", clock_field("-05:00"))
-    expect upload_files(logger, [row], clock + clock).text_at("field") == "clock"
-    expect upload_files(logger, [row], clock_field("Local")).text_at("field") == "clock"
-    expect upload_files(logger, [row], clock + whole_day("2027-02-02")).int_at("added") == 1
+    expect upload_files(logger, ["{row}\n"], clock + clock).text_at("field") == "clock"
+    expect upload_files(logger, ["{row}\n"], clock_field("Local")).text_at("field") == "clock"
+    expect upload_files(logger, ["{row}\n"], clock + whole_day("2027-02-02")).int_at("added") == 1
     expect day_ending(admin, "kew", "2027-02-02") == "24,1,2,true,complete,24"
-    expect upload_files(logger, [row]).status() == 400
+    expect upload_files(logger, ["{row}\n"]).status() == 400
     expect post_period(logger, clock, ["{row}Z"]).status() == 400
   })
 }
@@ -248,8 +248,8 @@ test "a clock can't take a time from the ends of the calendar into a record" wit
     logger = set_up_station(log_in("admin"), "kew", "Europe/London")
     (first, noon, last) = ("0000-01-01 00:00:00", "2027-02-01 12:00:00", "9999-12-31 23:59:59")
     for clock in [clock_field("local"), clock_field("+23:59"), clock_field("-23:59")] {
-      expect upload_files(logger, [first], clock).text_at("error") == "before_record"
-      expect upload_files(logger, [last], clock).text_at("error") == "future_tip"
+      expect upload_files(logger, ["{first}\n"], clock).text_at("error") == "before_record"
+      expect upload_files(logger, ["{last}\n"], clock).text_at("error") == "future_tip"
       expect upload_files(logger, [""], clock + pair(first, noon)).text_at("error")
         == "before_record"
       expect upload_files(logger, [""], clock + pair(noon, last)).text_at("error")
@@ -267,7 +267,7 @@ test "a local file is refused if its station is replaced while it's arriving" wi
     sim.set_max_delay(1ms)  // A coordinator who's resumed later could come after the whole upload.
     statuses = simulate(only: [], () => tasks.map_index(2, task => {
       if task == 0 {
-        return upload_files(logger, ["2027-02-01 20:00:00"], clock_field("local")).status()
+        return upload_files(logger, ["2027-02-01 20:00:00\n"], clock_field("local")).status()
       }
 
       wait(delay / 2)

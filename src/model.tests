@@ -5,7 +5,7 @@ import csv
 import time
 import server/scenarios { Reply, TestClient, power_loss, start }
 import ./network {
-  clock_field, log_in, mark_outage, move_first_date, pair, post_period, set_up_station,
+  clock_field, file_of, log_in, mark_outage, move_first_date, pair, post_period, set_up_station,
   upload_files, whole_day, with_server,
 }
 
@@ -174,7 +174,7 @@ fn send(logger: TestClient, batch: Batch, period: DrawnTime?, last_rows: List<Te
     :live => post_period(logger, fields, rows)
     :file => upload_files(logger, [rows.join("\n")], fields)
     :file_by(clocked) => {
-      upload_files(logger, [rows.join("\n")], fields + clock_field(clocked.dial.field))
+      upload_files(logger, [file_of(rows)], fields + clock_field(clocked.dial.field))
     }
     :file_with_header => {
       lines = rows.map(row => "{row},3.1\r\n")

@@ -120,6 +120,9 @@ pub fn daily_tips(coordinator: TestClient, query: Str) -> List<(Text, Text, Int)
   csv.decode<DailyRow>(sheet.body, ',').map(row => (row.station, row.date, row.tips))
 }
 
+// Returns a file with these rows, each of which has its line end.
+pub fn file_of(rows: [Text]) -> Text { rows.map(row => "{row}\n").join("") }
+
 pub fn upload_files(logger: TestClient, files: [Str], fields: [(Text, Text)] = []) -> Reply {
   var parts = files.map(file => multipart.Part.file("file", "tips.csv", "text/csv", file))
   for (name, value) in fields { parts.push(:field(name, value)) }
