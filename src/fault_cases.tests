@@ -2,7 +2,7 @@
 import time
 import server/scenarios { Reply, TestClient, checkpoint, move_clock }
 import ./network {
-  clock_field, day_ending, log_in, set_up_station, upload_files, whole_day, with_server,
+  clock_field, day_ending, log_in, post_tips, set_up_station, upload_files, whole_day, with_server,
 }
 
 test "no file gives false rain, no upload is dropped, and an admin can be removed" with scenarios {
@@ -15,6 +15,8 @@ test "no file gives false rain, no upload is dropped, and an admin can be remove
     check_cut_fraction(admin, kew)
     check_cut_offsets(admin, kew, adelaide)
     check_whole_endings(admin, kew)
+    check_decimal_commas(admin, kew)
+    check_other_commas(admin, kew)
   })
 }
 
@@ -64,4 +66,30 @@ fn check_whole_endings(admin: TestClient, kew: TestClient) {
   }
 
   expect day_ending(admin, "kew", "2026-06-04") == "24,5,10,true,partial,0"
+}
+
+fn check_decimal_commas(admin: TestClient, kew: TestClient) {
+  rows = "2026-07-12 10:30:00,250\n2026-07-12 10:30:00,750\n"
+  expect refused_at(upload_local(kew, rows)) == "line 1"
+  expect refused_at(upload_local(kew, "timestamp\n{rows}")) == "line 2"
+  expect refused_at(upload_local(kew, "timestamp,volts\n2026-07-12 10:30:00,250,3.1\n")) == "line 2"
+  expect refused_at(upload_local(kew, "2026-07-12 10:30:00,250;3,1\n")) == "line 1"
+
+  with_offset = "2026-07-10T08:30:00,250000000+01:00\n"
+  expect refused_at(upload_files(kew, [with_offset], clock_field("Z"))) == "line 1"
+  for day in 10..=13 { expect day_ending(admin, "kew", "2026-07-{day}") == missing }
+}
+
+fn check_other_commas(admin: TestClient, kew: TestClient) {
+  for file in [
+    "timestamp,record\n2026-07-14 10:30:00,250\n",
+    "2026-07-14 10:31:00.5,250\n",
+    "2026-07-14T10:32:00+01:00,250\n",
+    "2026-07-14 10:33:00,hail\n",
+  ] {
+    expect upload_local(kew, file).int_at("added") == 1
+  }
+
+  expect post_tips(kew, ["2026-07-14T09:30:00Z"]).int_at("duplicates") == 1
+  expect day_ending(admin, "kew", "2026-07-15") == "24,4,8,true,partial,0"
 }
