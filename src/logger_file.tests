@@ -193,6 +193,22 @@ test "a last row may end with a cell that repeats its timestamp" {
   expect read_tips("{row},{row}", none) == [tip_in_minute(0)]
 }
 
+test "a file with decimal commas is refused, or gives the tips that its logger meant" (
+  layout: Layout,
+  spellings: Spellings,
+) {
+  (header, separator) = each(("", ","), ("", ";"), ("", "\t"), ("{layout.header}\n"[..], ","))
+  rest = layout.rest.replace(",", separator).replace(".", each(".", ","))
+  var file = copy header, tips = List<Moment>()
+  for minute, spelling in spellings {
+    file.add("{spelling.cell(minute).replace(".", ",")}{rest}\n")
+    tips.push(spelling.tip(minute))
+  }
+
+  found = read_tips(file, ten_ahead) catch _ { return }
+  expect found == tips
+}
+
 test "a torn timestamp that looks whole is read as it stands, if its line ends" {
   expect read_tips("2026-02-01T00:00:00." + "2026-02\n", none) == [tip_in_minute(120) + 202_600us]
 
