@@ -56,6 +56,7 @@ None.
 - A torn timestamp that still looks whole is read as it stands, if anything follows it, even a space or
   a closing quote. That's likelier with a `clock`, where one that has lost its offset or some of its
   fraction looks whole.
+- A cell that starts with a space or a sign is never taken for a fraction after a decimal comma.
 - An hour lasts 60 minutes and starts on the station's own clock's hour. One that the clocks repeat is
   two rows, told apart by their offsets. Where they change partway through an hour, as on the Chatham
   Islands, that hour runs on through the change.

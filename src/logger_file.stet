@@ -6,11 +6,11 @@ import time { Date, TimeOfDay }
 import ./logger_clock { LoggerClock }
 
 // A file with any other row is refused whole, since skipping the row could lose rain unnoticed. So
-// is one that seems to have a tip in another column, or that may have been cut off in a timestamp.
+// is one that seems to have a tip in another column, or whose timestamps may not be whole.
 pub fn read_tips(content: [u8], clock: LoggerClock?) -> List<Moment> {
   text = content.utf8() else fail error.bad_request("the file isn't UTF-8 text", code: "bad_file")
   var rows = csv.reader(text, ','), moments = List<Moment>(), is_first = true
-  var shapes = List<Shape>()
+  var header_columns = 0, shapes = List<Shape>()
   while (rows.next() catch e { fail bad_line(e.line, e.kind.message()) }) {
     may_be_header = replace(edit is_first, false)
     if rows.row.all(cell => cell.is_blank()) { continue }
@@ -22,11 +22,19 @@ pub fn read_tips(content: [u8], clock: LoggerClock?) -> List<Moment> {
     times = rows.row.sum(cell => count_times(cell))
     if may_be_header and first_cell.equals_no_case_ascii("timestamp") {
       if times > 0 { fail joined_rows(rows.line) }
+      header_columns = rows.row.size
       continue
     }
 
     moment = logger_clock.read(first_cell, clock) catch e {
       fail bad_line(rows.line, "must start with {e.wanted(clock)}")
+    }
+
+    if rows.row.size > header_columns and may_have_decimal_comma(first_cell, rows.row.get(1)) {
+      fail bad_line(
+        rows.line,
+        "the comma after the time may start a fraction or a column, so write a fraction with a point, or give the file a header that names every column",
+      )
     }
 
     moments.push(moment)
@@ -48,6 +56,14 @@ data Shape { line: Int, timestamp: Text, columns: Int, times: Int }
 
 const whole_seconds = "2026-10-25T01:30:00".size
 const in_fraction = ascii_set(".0123456789")
+const digits = ascii_set("0123456789")
+
+// Digits with a point of their own, as in 3.1, can't be a fraction of a second.
+fn may_have_decimal_comma(timestamp: Str, next_cell: Str?) -> Bool {
+  next = next_cell else return false
+  run = next.bytes.skip(0, digits)
+  timestamp.size == whole_seconds and run > 0 and not next[run..].starts_with(".")
+}
 
 // A timestamp that has lost its offset, its offset's minutes or some of its fraction still looks
 // whole. Only what follows it shows that it is.

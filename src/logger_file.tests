@@ -209,6 +209,32 @@ test "a file with decimal commas is refused, or gives the tips that its logger m
   expect found == tips
 }
 
+test "digits after a time in whole seconds need a point, or a header as wide as their row" {
+  (bare, tip) = (stamp(tip_in_minute(0), 10h), tip_in_minute(0))
+  for next in [
+    "250", "0", "250Z", "250+10:00", "250;3.1", "3 volts", "\"250\"", "250,3.1", "250,",
+  ] {
+    row = "{bare},{next}\n"
+    narrow = "timestamp{",x".repeat(next.count(","))}"
+    for first_line in ["", bare, narrow] {
+      complaint = complaint_about("{first_line}\n{row}{row}", ten_ahead)
+      expect complaint.starts_with("line 2: the comma") and complaint.contains("header")
+    }
+
+    for header in ["{narrow},x", "{narrow},x,y"] {
+      expect read_tips("{header}\n{row}", ten_ahead) == [tip]
+    }
+
+    for ending in [".0", "+10", "+10:00"] {
+      expect read_tips("{bare}{ending},{next}\n", ten_ahead) == [tip]
+    }
+  }
+
+  for next in ["", "3.1", "12.", " 250", "-250", "hail", "é", ",250"] {
+    expect read_tips("{bare},{next}\n", ten_ahead) == [tip]
+  }
+}
+
 test "a torn timestamp that looks whole is read as it stands, if its line ends" {
   expect read_tips("2026-02-01T00:00:00." + "2026-02\n", none) == [tip_in_minute(120) + 202_600us]
 
