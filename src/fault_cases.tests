@@ -17,6 +17,7 @@ test "no file gives false rain, no upload is dropped, and an admin can be remove
     check_whole_endings(admin, kew)
     check_decimal_commas(admin, kew)
     check_other_commas(admin, kew)
+    check_counts(admin, kew)
   })
 }
 
@@ -92,4 +93,21 @@ fn check_other_commas(admin: TestClient, kew: TestClient) {
 
   expect post_tips(kew, ["2026-07-14T09:30:00Z"]).int_at("duplicates") == 1
   expect day_ending(admin, "kew", "2026-07-15") == "24,4,8,true,partial,0"
+}
+
+fn check_counts(admin: TestClient, kew: TestClient) {
+  (ten, eleven, noon) = ("2026-07-20T10:00:00Z", "2026-07-20T11:00:00Z", "2026-07-20T12:00:00Z")
+  date = whole_day("2026-07-21")
+  for (file, line) in [
+    ("timestamp,tips\n{ten},0\n{eleven},0\n{noon},7\n", 2),
+    ("timestamp,volts, Count\n{ten},3.1, 1\n{eleven},3.1,2\n", 3),
+    ("timestamp,tips\n{ten},1\n{eleven}\n", 3),
+  ] {
+    expect refused_at(upload_files(kew, [file], date)) == "line {line}"
+  }
+
+  expect day_ending(admin, "kew", "2026-07-21") == missing
+  ones = "timestamp,tips,record\n{ten},1,41\n{eleven},1,42\n"
+  expect upload_files(kew, [ones], date).int_at("added") == 2
+  expect day_ending(admin, "kew", "2026-07-21") == "24,2,4,true,complete,24"
 }
