@@ -235,6 +235,54 @@ test "digits after a time in whole seconds need a point, or a header as wide as 
   }
 }
 
+table Heading | written: Str   | counts_tips: Bool {
+  tips        | "tips"         | true
+  count       | "count"        | true
+  padded      | " Tips "       | true
+  quoted      | "\"COUNT\""    | true
+  running     | "tips_to_date" | false
+  record      | "record"       | false
+}
+
+table Cell | written: Str | number: Int? {
+  one      | "1"          | 1
+  padded   | " 1 "        | 1
+  quoted   | "\"1\""      | 1
+  zero     | "0"          | 0
+  seven    | "7"          | 7
+  ten      | "10"         | 10
+  negative | "-1"         | -1
+  decimal  | "1.5"        | none
+  empty    | ""           | none
+}
+
+type Headings = List<Heading> where it.size <= 3
+type Cells = List<Cell> where it.size <= 4
+type CellRows = List<Cells> where it.size <= 3
+
+test "a file is read just if each of its counts says that its row is one tip" (
+  headings: Headings,
+  rows: CellRows,
+) {
+  var file = "timestamp{headings.map(it => ",{it.written}").join("")}\n", tips = List<Moment>()
+  for minute, cells in rows {
+    tips.push(tip_in_minute(minute))
+    file.add("{time.format(tips[minute])}{cells.map(it => ",{it.written}").join("")}\n")
+  }
+
+  for row, cells in rows {
+    for column, heading in headings {
+      if heading.counts_tips and cells.get(column)?.number != 1 {
+        expect complaint_about(file).starts_with("line {row + 2}: each row must be one tip")
+        expect complaint_about(file).contains("a running count needs another heading")
+        return
+      }
+    }
+  }
+
+  expect read_tips(file, none) == tips
+}
+
 test "a torn timestamp that looks whole is read as it stands, if its line ends" {
   expect read_tips("2026-02-01T00:00:00." + "2026-02\n", none) == [tip_in_minute(120) + 202_600us]
 
