@@ -57,6 +57,8 @@ None.
   a closing quote. That's likelier with a `clock`, where one that has lost its offset or some of its
   fraction looks whole.
 - A cell that starts with a space or a sign is never taken for a fraction after a decimal comma.
+- A row whose cells are all blank is skipped, even under a `tips` or a `count` heading. Any other row's
+  count has to be written as `1`, so `1.0` and `01` are refused.
 - An hour lasts 60 minutes and starts on the station's own clock's hour. One that the clocks repeat is
   two rows, told apart by their offsets. Where they change partway through an hour, as on the Chatham
   Islands, that hour runs on through the change.

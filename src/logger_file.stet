@@ -10,7 +10,7 @@ import ./logger_clock { LoggerClock }
 pub fn read_tips(content: [u8], clock: LoggerClock?) -> List<Moment> {
   text = content.utf8() else fail error.bad_request("the file isn't UTF-8 text", code: "bad_file")
   var rows = csv.reader(text, ','), moments = List<Moment>(), is_first = true
-  var header_columns = 0, shapes = List<Shape>()
+  var header = Header {}, shapes = List<Shape>()
   while (rows.next() catch e { fail bad_line(e.line, e.kind.message()) }) {
     may_be_header = replace(edit is_first, false)
     if rows.row.all(cell => cell.is_blank()) { continue }
@@ -22,7 +22,7 @@ pub fn read_tips(content: [u8], clock: LoggerClock?) -> List<Moment> {
     times = rows.row.sum(cell => count_times(cell))
     if may_be_header and first_cell.equals_no_case_ascii("timestamp") {
       if times > 0 { fail joined_rows(rows.line) }
-      header_columns = rows.row.size
+      header = Header.of(rows.row)
       continue
     }
 
@@ -30,10 +30,17 @@ pub fn read_tips(content: [u8], clock: LoggerClock?) -> List<Moment> {
       fail bad_line(rows.line, "must start with {e.wanted(clock)}")
     }
 
-    if rows.row.size > header_columns and may_have_decimal_comma(first_cell, rows.row.get(1)) {
+    if rows.row.size > header.columns and may_have_decimal_comma(first_cell, rows.row.get(1)) {
       fail bad_line(
         rows.line,
         "the comma after the time may start a fraction or a column, so write a fraction with a point, or give the file a header that names every column",
+      )
+    }
+
+    if not header.is_one_tip(rows.row) {
+      fail bad_line(
+        rows.line,
+        "each row must be one tip, with 1 under tips or count, and a running count needs another heading",
       )
     }
 
@@ -50,6 +57,23 @@ pub fn read_tips(content: [u8], clock: LoggerClock?) -> List<Moment> {
   }
 
   moments
+}
+
+// A file without a header has the default.
+data Header { columns: Int = 0, count_columns: List<Int> = [] }
+
+fn Header.of(headings: [Text]) -> Header {
+  var count_columns = List<Int>()
+  for column, heading in headings {
+    if heading.trim().lower_ascii() is "tips" | "count" { count_columns.push(column) }
+  }
+
+  Header { columns: headings.size, count_columns }
+}
+
+// Any other count can't be saved, since it doesn't say when each tip fell.
+fn Header.is_one_tip(self, row: [Text]) -> Bool {
+  @count_columns.all(column => row.get(column) is some(cell) and cell.trim() == "1")
 }
 
 data Shape { line: Int, timestamp: Text, columns: Int, times: Int }

@@ -283,6 +283,15 @@ test "a file is read just if each of its counts says that its row is one tip" (
   expect read_tips(file, none) == tips
 }
 
+test "a blank row needs no count, and a file is refused at its first bad row" {
+  (good, seven) = ("2026-02-01 10:00:00,1\n", "2026-02-01 10:01:00,7\n")
+  (comma, cut) = ("2026-02-01 10:02:00,1,1\n", "2026-02-01 10:03:00.2")
+  expect read_tips("timestamp,tips\n,\n{good} \n", ten_ahead) == [tip_in_minute(0)]
+  for rows in ["{seven}{comma}{cut}", "{comma}{seven}{cut}", cut] {
+    expect complaint_about("timestamp,tips\n{good}{rows}", ten_ahead).starts_with("line 3:")
+  }
+}
+
 test "a torn timestamp that looks whole is read as it stands, if its line ends" {
   expect read_tips("2026-02-01T00:00:00." + "2026-02\n", none) == [tip_in_minute(120) + 202_600us]
 
