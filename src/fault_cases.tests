@@ -18,6 +18,7 @@ test "no file gives false rain, no upload is dropped, and an admin can be remove
     check_decimal_commas(admin, kew)
     check_other_commas(admin, kew)
     check_counts(admin, kew)
+    check_reused_key(admin, kew)
   })
 }
 
@@ -110,4 +111,18 @@ fn check_counts(admin: TestClient, kew: TestClient) {
   ones = "timestamp,tips,record\n{ten},1,41\n{eleven},1,42\n"
   expect upload_files(kew, [ones], date).int_at("added") == 2
   expect day_ending(admin, "kew", "2026-07-21") == "24,2,4,true,complete,24"
+}
+
+fn check_reused_key(admin: TestClient, kew: TestClient) {
+  keyed = kew.with_header("idempotency-key", "tips.csv")
+  for (file, date, added) in [
+    ("2026-07-22T10:00:00Z\n", "2026-07-23", 1),
+    ("2026-07-22T10:00:00Z\n", "2026-07-23", 0),
+    ("2026-07-23T10:00:00Z\n", "2026-07-24", 1),
+  ] {
+    receipt = upload_files(keyed, [file], whole_day(date))
+    expect receipt.status() == 200
+    expect receipt.int_at("added") == added and receipt.int_at("duplicates") == 1 - added
+    expect day_ending(admin, "kew", date) == "24,1,2,true,complete,24"
+  }
 }
