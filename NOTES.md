@@ -26,6 +26,7 @@ None.
 15. A time that has its own offset means what it says, whatever `clock` is.
 16. Without `clock`, no time that lacks an offset is ever accepted.
 17. If a good file is cut off at any byte, it's refused, or gives only tips that the whole file gives.
+18. An upload is never answered as done unless its tips and period are saved.
 
 ## Other rules
 - An upload's `clock` says how to read the times that have no offset, in its file and in its `from` and

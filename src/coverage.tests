@@ -88,6 +88,26 @@ test "whatever fails, tips and their period are saved together, and kept once ac
   })
 }
 
+test "whatever fails, an upload under a shared Idempotency-Key is only called done if it's saved"
+    with scenarios {
+  with_server(() => {
+    admin = log_in("admin")
+    logger = set_up_station(admin, "kew").with_header("idempotency-key", "tips.csv")
+    replies = simulate(() => tasks.map_index(2, day => {
+      upload_files(logger, ["2027-02-0{day + 1}T12:00:00Z\n"], whole_day("2027-02-0{day + 2}"))
+    }))
+
+    power_loss()
+    start([])
+    for day, reply in replies {
+      is_called_done = reply.end is :status(200) | :status(409)
+      ending = day_ending(admin, "kew", "2027-02-0{day + 2}")
+      expect ending == "24,1,2,true,complete,24"
+        or (ending == "24,0,0,true,missing,0" and not is_called_done)
+    }
+  })
+}
+
 test "a logger is silent after more than 30 minutes, and an outage includes only its start" {
   first_date = time.date(Moment.epoch())
   kew = Station { name: "Kew", zone_name: "UTC", bucket: 1, added_at: Moment.epoch(), first_date }

@@ -7,6 +7,7 @@ import time { Date }
 import zone { Zone }
 import server/api_keys
 import server/http { Request, Response, SignedIn }
+import server/rules { Actor }
 import server/verbs { Verbs }
 import ./logger_clock { LoggerClock }
 import ./logger_file
@@ -30,14 +31,18 @@ data PostedTips is Json { tips: List<Moment>?, from: Moment?, to: Moment?, date:
 fn post(logger: SignedIn<Text>, request: Request, posted: PostedTips) -> Response {
   given = period_given(posted.from, posted.to, posted.date)
   if given is none { _ = error.check_field("tips", posted.tips, "is needed") }
-  save(logger, request, posted.tips else [], given)
+  save(logger, rules.caller(logger), request, posted.tips else [], given)
 }
 
 fn upload(logger: SignedIn<Text>, request: Request, form: multipart.Form) -> Response {
   [file] = form.files else fail error.bad_request("send exactly one file", code: "bad_file")
   clock = clock_in(form, logger)
   given = period_given(time_in(form, "from", clock), time_in(form, "to", clock), date_in(form))
-  save(logger, request, logger_file.read_tips(file.content, clock), given)
+
+  // The library can't tell one form from another, so it would call any file under a used key done.
+  // A repeat is harmless, since neither a tip nor a period counts twice.
+  author = rules.caller(logger).ignore_idempotency_key()
+  save(logger, author, request, logger_file.read_tips(file.content, clock), given)
 }
 
 // An empty field counts as left out. Fails with 400 if it's repeated.
@@ -86,12 +91,18 @@ fn period_given(from: Moment?, to: Moment?, date: Date?) -> Given? {
 
 data Receipt is Json { station: Text, added: Int, duplicates: Int }
 
-fn save(logger: SignedIn<Text>, request: Request, moments: [Moment], given: Given?) -> Response {
+fn save(
+  logger: SignedIn<Text>,
+  author: Actor<Text>,
+  request: Request,
+  moments: [Moment],
+  given: Given?,
+) -> Response {
   if moments.size > tips.max_per_day {
     fail error.new(413, "send at most {tips.max_per_day} tips at a time", code: "too_many_tips")
   }
 
-  database.write(request, logger, (state, tx) => {
+  database.write(request, author, (state, tx) => {
     code = api_keys.team_of(tx.members, logger) else panic("a change checks its key first")
     if given is some(period) {
       found = state.station(code)
