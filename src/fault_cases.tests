@@ -2,7 +2,8 @@
 import time
 import server/scenarios { Reply, TestClient, checkpoint, move_clock }
 import ./network {
-  clock_field, day_ending, log_in, post_tips, set_up_station, upload_files, whole_day, with_server,
+  clock_field, day_ending, id_of, log_in, log_in_reply, post_tips, set_up_station, start_as,
+  upload_files, whole_day, with_server,
 }
 
 test "no file gives false rain, no upload is dropped, and an admin can be removed" with scenarios {
@@ -19,6 +20,7 @@ test "no file gives false rain, no upload is dropped, and an admin can be remove
     check_other_commas(admin, kew)
     check_counts(admin, kew)
     check_reused_key(admin, kew)
+    check_new_admins(kew)
   })
 }
 
@@ -125,4 +127,22 @@ fn check_reused_key(admin: TestClient, kew: TestClient) {
     expect receipt.int_at("added") == added and receipt.int_at("duplicates") == 1 - added
     expect day_ending(admin, "kew", date) == "24,1,2,true,complete,24"
   }
+}
+
+fn check_new_admins(kew: TestClient) {
+  start_as("second")
+  (admin, second) = (log_in("admin"), log_in("second"))
+  second_path = "/coordinators/{id_of(second, "second")}"
+  expect admin.delete(second_path).status() == 403 and second.delete(second_path).status() == 403
+  expect second.delete("/coordinators/{id_of(second, "admin")}").status() == 204
+  expect admin.get("/stations").status() == 401 and log_in_reply("admin").status() == 401
+  expect post_tips(kew, ["2027-01-07T09:00:00Z"]).int_at("added") == 1
+
+  start_as("admin")
+  expect log_in_reply("admin").status() == 401
+
+  start_as("third")
+  third = log_in("third")
+  expect second.delete("/coordinators/{id_of(third, "third")}").status() == 403
+  expect third.delete(second_path).status() == 204
 }

@@ -10,9 +10,27 @@ pub fn with_server(scene: fn()) {
   scenarios.run(main.main, settings: ["ADMIN_NAME=admin", "ADMIN_PASSWORD=admin password"], scene)
 }
 
-pub fn log_in(name: Str) -> TestClient {
+// Restarts the server with this ADMIN_NAME.
+pub fn start_as(name: Str) {
+  scenarios.start(["ADMIN_NAME={name}", "ADMIN_PASSWORD={name} password"])
+}
+
+pub fn log_in_reply(name: Str) -> Reply {
   login = json.object().put("name", name).put("password", "{name} password").finish()
-  as_user(name).with_login(anonymous().post("/login", login))
+  anonymous().post("/login", login)
+}
+
+pub fn log_in(name: Str) -> TestClient { as_user(name).with_login(log_in_reply(name)) }
+
+pub fn id_of(admin: TestClient, name: Str) -> Text {
+  listed = admin.get("/coordinators")
+  for i in 0..listed.int_at("coordinators.size") {
+    if listed.text_at("coordinators.{i}.name") == name {
+      return listed.text_at("coordinators.{i}.id")
+    }
+  }
+
+  panic("there's no such coordinator")
 }
 
 // Early enough for the tips that most tests send.

@@ -10,7 +10,7 @@ import codec
 import sha256
 import server/scenarios { TestClient, power_loss, start, write_file }
 import ./main
-import ./network { daily_tips, day_ending, hour_statuses, log_in, move_first_date }
+import ./network { daily_tips, day_ending, hour_statuses, id_of, log_in, move_first_date }
 
 const before_first_dates = embed "before_first_dates/"
 const before_periods = embed "before_periods/"
@@ -76,5 +76,15 @@ test "an older station has no periods or outages, and its sheets keep their firs
     expect day_ending(admin, "kew", "2026-10-27") == "24,1,2,true,partial,0"
     expect hour_statuses(admin, "kew", "2026-10-27") == "mmmp" + "m".repeat(20)
     expect admin.get("/stations/kew/outages").int_at("outages.size") == 0
+  })
+}
+
+test "a new admin can remove the one in an older program's data, for good" with scenarios {
+  with_old_data(each(before_first_dates, before_periods), () => {
+    start([])
+    second = log_in("second")
+    expect second.delete("/coordinators/{id_of(second, "admin")}").status() == 204
+    network.start_as("admin")
+    expect second.get("/coordinators").int_at("coordinators.size") == 1
   })
 }
