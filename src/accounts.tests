@@ -1,5 +1,7 @@
-import server/scenarios { anonymous }
-import ./network { add_coordinator, post_tips, set_up_station, with_server }
+import server/scenarios { TestClient, anonymous, move_clock, power_loss }
+import ./network {
+  add_coordinator, id_of, log_in_reply, post_tips, set_up_station, start_as, with_server,
+}
 
 test "only the admin adds and removes coordinators, and can't be removed" with scenarios {
   with_server(() => {
@@ -41,5 +43,66 @@ test "a coordinator replaces the password that the admin chose" with scenarios {
       == 200
     expect anonymous().post("/login", `{"name":"ann","password":"ann password"}`).status() == 401
     expect anonymous().post("/login", `{"name":"ann","password":"only mine"}`).status() == 200
+  })
+}
+
+type AdminName = admin | second | third | fourth
+
+// The store's ids, and its list of members, go by the clock. So they can't say who came first.
+data Restart { name: AdminName, sets_clock_back: Bool }
+
+// Each number picks one of the admins that there have been.
+type AdminStep = restart(Restart) | remove(by: u8, whom: u8)
+type AdminSteps = List<AdminStep> where it.size <= 12
+
+data Admin { name: Text, id: Text, client: TestClient, is_removed: Bool = false }
+
+fn signed_in_admin(name: Str) -> Admin {
+  client = network.log_in(name)
+  Admin { name, id: id_of(client, name), client }
+}
+
+// `admins` is in the order that they were added.
+fn check_removal(edit admins: List<Admin>, by: Int, whom: Int) {
+  status = match (admins[by].is_removed, admins[whom].is_removed) {
+    (true, _) => 401
+    (false, true) => 404
+    (false, false) => if whom < by { 204 } else { 403 }
+  }
+
+  expect admins[by].client.delete("/coordinators/{admins[whom].id}").status() == status
+  if status == 204 { admins[whom].is_removed = true }
+}
+
+test "an admin can remove just the earlier ones, who stay out, whatever the starts and the clock" (
+  steps: AdminSteps,
+) with scenarios {
+  set_time_limit(120s)
+  with_server(() => {
+    var admins: List<Admin> = [signed_in_admin("admin")]
+    for step in steps {
+      match step {
+        :restart(restart) => {
+          name = restart.name.name
+          power_loss()
+          if restart.sets_clock_back { move_clock(-1h) }
+          start_as(name)
+          if not admins.any(it => it.name == name) { admins.push(signed_in_admin(name)) }
+        }
+        :remove(by, whom) =>
+          check_removal(edit admins, Int(by) % admins.size, Int(whom) % admins.size)
+      }
+    }
+
+    for admin in admins {
+      status = if admin.is_removed { 401 } else { 200 }
+      expect admin.client.get("/coordinators").status() == status
+      expect log_in_reply(admin.name).status() == status
+    }
+
+    // Every pair is tried, with the earliest going first so that the others are still there.
+    for by in 0..admins.size {
+      for whom in 0..admins.size { check_removal(edit admins, by, whom) }
+    }
   })
 }
