@@ -1,7 +1,9 @@
 # Notes
 
 ## Open questions
-None.
+- Should one of two admins who were both added before admins had ranks be able to remove the other?
+  For now neither can, and an admin who's added since can remove both. Only the clock recorded which
+  came first, and if it was ever set back, a guess could break rule 19.
 
 ## Rules that must always hold
 1. Every tip falls in exactly one clock hour and one observation day, and a tip exactly at 9:00
@@ -27,6 +29,7 @@ None.
 16. Without `clock`, no time that lacks an offset is ever accepted.
 17. If a good file is cut off at any byte, it's refused, or gives only tips that the whole file gives.
 18. An upload is never answered as done unless its tips and period are saved.
+19. No admin can remove themselves or a later admin.
 
 ## Other rules
 - An upload's `clock` says how to read the times that have no offset, in its file and in its `from` and
@@ -103,6 +106,9 @@ None.
 - If the storm page loses touch with the server, it catches up or warns within about a minute.
 - Every coordinator manages every station. The keys that a removed coordinator made work until they're
   revoked, and a station's list of keys says who made each.
+- An account's `role` is its rank. A coordinator's is 0, and a new admin's is one more than the highest
+  that there is. Admins from before there were ranks all have 1.
+- A removed admin's name can be given to a coordinator, who doesn't become an admin by it.
 - A station's bucket size and zone stay fixed, so a new gauge is a new station. A saved tip stays,
   even a false one.
 - A station's code is 1 to 40 lower-case letters, digits or hyphens, and doesn't start with a hyphen.

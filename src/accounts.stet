@@ -1,4 +1,4 @@
-// Coordinators' accounts. Nobody signs up by themselves, so every member is a coordinator. The
+// Coordinators' accounts. Nobody signs up by themselves, so every member is a coordinator. An
 // admin is one too, and adds and removes the others.
 import error
 import json { Json }
@@ -24,6 +24,16 @@ pub fn add_routes(edit router: http.Router<Text>) {
     group.write("POST /coordinators", add)
     group.write("POST /password", change_password)
   })
+}
+
+// Staff can only remove those with a lower role, so a new admin's is above everyone's. The order of
+// ids wouldn't do, since it follows the clock.
+pub fn next_admin_role(everyone: [members.Member]) -> Int {
+  claim result >= 1 and every member in everyone { member.role < result }
+
+  var highest = 0
+  for member in everyone { highest = max(highest, member.role) }
+  highest + 1
 }
 
 // server/members limits the attempts itself.

@@ -1,3 +1,4 @@
+import tasks
 import server/scenarios { TestClient, anonymous, move_clock, power_loss }
 import ./network {
   add_coordinator, id_of, log_in_reply, post_tips, set_up_station, start_as, with_server,
@@ -104,5 +105,62 @@ test "an admin can remove just the earlier ones, who stay out, whatever the star
     for by in 0..admins.size {
       for whom in 0..admins.size { check_removal(edit admins, by, whom) }
     }
+  })
+}
+
+test "a removed admin's page closes, and the coordinators and keys that they made stay"
+    with scenarios {
+  with_server(() => {
+    thief = network.log_in("admin")
+    _ = add_coordinator(thief, "ann")
+    logger = set_up_station(thief, "kew")
+    start_as("second")
+    second = network.log_in("second")
+    (thief_id, events) = (id_of(second, "admin"), thief.stream("/live/events"))
+    expect second.delete("/coordinators/{thief_id}").status() == 204
+    _ = events.wait_for_close(1m)
+    expect log_in_reply("ann").status() == 200
+    expect post_tips(logger, ["2027-02-01T12:00:00Z"]).status() == 200
+
+    // These are the rest of README.md's steps.
+    expect second.delete("/coordinators/{id_of(second, "ann")}").status() == 204
+    keys = second.get("/stations/kew/keys")
+    expect keys.text_at("keys.0.creator") == thief_id
+    expect second.delete("/stations/kew/keys/{keys.text_at("keys.0.id")}").status() == 204
+    expect log_in_reply("ann").status() == 401
+    expect post_tips(logger, ["2027-02-01T12:00:00Z"]).status() == 401
+  })
+}
+
+test "a start doesn't make a coordinator an admin, even one with a removed admin's name"
+    with scenarios {
+  with_server(() => {
+    _ = add_coordinator(network.log_in("admin"), "ann")
+    start_as("second")
+    second = network.log_in("second")
+    expect second.delete("/coordinators/{id_of(second, "admin")}").status() == 204
+    start_as("Admin")
+    expect log_in_reply("Admin").status() == 401
+
+    _ = add_coordinator(second, "admin")
+    for name in ["ann", "admin"] {
+      start_as(name)
+      expect network.log_in(name).get("/coordinators").status() == 403
+    }
+  })
+}
+
+test "if two admins remove each other at once, the later one stays, whatever fails" with scenarios {
+  with_server(() => {
+    start_as("second")
+    admins = [signed_in_admin("admin"), signed_in_admin("second")]
+    replies = simulate(() => tasks.map_index(2, by => {
+      admins[by].client.delete("/coordinators/{admins[1 - by].id}")
+    }))
+
+    power_loss()
+    start_as("admin")
+    expect replies[0].end is not :status(204) and log_in_reply("second").status() == 200
+    if replies[1].end is :status(204) { expect log_in_reply("admin").status() == 401 }
   })
 }

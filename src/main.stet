@@ -53,7 +53,8 @@ fn main() {
   // Check the settings first, since opening the data may upgrade it, and that can't be undone.
   http_config.validate(host)
   with saved_state.Store = saved_state_disk.open(database, options) {
-    members.add_admin_from_env("ADMIN_NAME", "ADMIN_PASSWORD", database)
+    role = accounts.next_admin_role(database.members().list().items)
+    members.add_admin_from_env("ADMIN_NAME", "ADMIN_PASSWORD", database, role)
     if first_dates.are_missing(database.state()) {
       database.change(rules.no_caller(), (state, _) => first_dates.fill_in(edit state))
     }
