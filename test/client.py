@@ -52,11 +52,11 @@ def add_logger(admin, code, zone, first_date="2020-01-01"):
     return {"authorization": "Bearer " + json.loads(made.text)["key"]}
 
 
-def upload(logger, moments, clock=None, note="3.1"):
+def upload(logger, moments, clock=None, note="3.1", headings="volts"):
     rows = "".join(f"{moment.isoformat()},{note}\r\n" for moment in moments)
     body = (
         '--edge\r\nContent-Disposition: form-data; name="file"; filename="tips.csv"\r\n\r\n'
-        f"timestamp,volts\r\n{rows}\r\n--edge--\r\n"
+        f"timestamp,{headings}\r\n{rows}\r\n--edge--\r\n"
     )
     if clock:
         body = f'--edge\r\nContent-Disposition: form-data; name="clock"\r\n\r\n{clock}\r\n{body}'

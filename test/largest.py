@@ -39,6 +39,12 @@ def send_fullest_day(admin):
 
     # These notes bring the file close to its 2 MB.
     assert upload(logger, map(as_in_london, tips), clock="local", note="n" * 72) == 0
+
+    # So do these counts, each of which is checked.
+    for rows, columns in [(MAX_TIPS, 34), (1, 285_000)]:
+        ones, headings = ",".join(["1"] * columns), ",".join(["tips"] * columns)
+        assert upload(logger, tips[:rows], note=ones, headings=headings) == 0
+
     assert post(logger, [tips[0] + timedelta(seconds=1)], 409)["error"] == "too_many_tips"
 
 
