@@ -1,10 +1,5 @@
 # Notes
 
-## Open questions
-- Should one of two admins who were both added before admins had ranks be able to remove the other?
-  For now neither can, and an admin who's added since can remove both. Only the clock recorded which
-  came first, and if it was ever set back, a guess could break rule 19.
-
 ## Rules that must always hold
 1. Every tip falls in exactly one clock hour and one observation day, and a tip exactly at 9:00
    opens the new day.
@@ -107,7 +102,8 @@
 - Every coordinator manages every station. The keys that a removed coordinator made work until they're
   revoked, and a station's list of keys says who made each.
 - An account's `role` is its rank. A coordinator's is 0, and a new admin's is one more than the highest
-  that there is. Admins from before there were ranks all have 1.
+  that there is. Admins from before there were ranks all have 1, so they can't remove each other.
+  README.md's steps are the way out.
 - A removed admin's name can be given to a coordinator, who doesn't become an admin by it.
 - A station's bucket size and zone stay fixed, so a new gauge is a new station. A saved tip stays,
   even a false one.
