@@ -2,8 +2,8 @@ import tasks
 import time
 import server/scenarios { Reply, TestClient, move_clock, power_loss, start }
 import ./network {
-  day_ending, hour_statuses, log_in, pair, post_period, post_tips, set_up_station, upload_files,
-  whole_day, with_server,
+  day_ending, hour_statuses, log_in, pair, post_or_upload, post_period, post_tips, set_up_station,
+  upload_files, whole_day, with_server,
 }
 import ./state { Outage }
 
@@ -59,8 +59,7 @@ test "a period isn't saved if one of its tips is refused" with scenarios {
 // Three hours in a row, each with one tip. The middle one is a file.
 fn send_hour(logger: TestClient, hour: Int) -> Reply {
   fields = pair("2027-02-01T1{hour}:00:00Z", "2027-02-01T1{hour + 1}:00:00Z")
-  tip = "2027-02-01T1{hour}:30:00Z"
-  if hour == 1 { upload_files(logger, [tip], fields) } else { post_period(logger, fields, [tip]) }
+  post_or_upload(logger, hour == 1, fields, ["2027-02-01T1{hour}:30:00Z"])
 }
 
 test "periods that arrive together are all kept" with scenarios {

@@ -1,8 +1,5 @@
 import tzdata
-
-fn zone_named(name: Str) -> Zone { tzdata.load(name) else panic("no such zone") }
-
-fn at(text: Str) -> Moment { time.parse(text) else panic("not a timestamp") }
+import ./times { at, zone_named }
 
 // The date and the length of the day that has this moment, and which of its hours has it.
 fn place(zone_name: Str, timestamp: Str) -> Text {

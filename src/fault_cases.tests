@@ -1,15 +1,13 @@
 // The owner's cases for misread files, reused keys and lost admins, in order on one server.
-import time
-import server/scenarios { Reply, TestClient, checkpoint, move_clock }
+import server/scenarios { TestClient }
 import ./network {
-  clock_field, day_ending, id_of, log_in, log_in_reply, post_tips, set_up_station, start_as,
-  upload_files, whole_day, with_server,
+  counts, day_ending, id_of, log_in, log_in_reply, post_tips, refusal_in, set_clock, set_up_station,
+  start_as, upload_by, upload_files, whole_day, with_server,
 }
 
 test "no file gives false rain, no upload is dropped, and an admin can be removed" with scenarios {
   with_server(() => {
-    morning = time.parse("2027-01-07T09:30:00Z") else panic("not a timestamp")
-    move_clock(morning - Moment.from_ms(checkpoint().at))
+    set_clock("2027-01-07T09:30:00Z")
     admin = log_in("admin")
     kew = set_up_station(admin, "kew", "Europe/London", 2, "2026-06-01")
     adelaide = set_up_station(admin, "adelaide", "Australia/Adelaide", 5, "2026-06-01")
@@ -26,33 +24,23 @@ test "no file gives false rain, no upload is dropped, and an admin can be remove
 
 const missing = "24,0,0,true,missing,0"
 
-fn upload_local(logger: TestClient, file: Str) -> Reply {
-  upload_files(logger, [file], clock_field("local"))
-}
-
-// Returns the start of a bad file's message, as in "line 2".
-fn refused_at(reply: Reply) -> Text {
-  expect reply.status() == 400 and reply.text_at("error") == "bad_file"
-  reply.text_at("message").cut(':').0
-}
-
 fn check_cut_fraction(admin: TestClient, kew: TestClient) {
-  fields = clock_field("local") + whole_day("2026-08-02")
+  date = whole_day("2026-08-02")
   cut = "2026-08-01 10:30:00.250\n2026-08-01 11:30:00.2"
-  expect refused_at(upload_files(kew, [cut], fields)) == "line 2"
+  expect refusal_in(upload_by(kew, "local", cut, date)) == "400 bad_file at line 2"
   expect day_ending(admin, "kew", "2026-08-02") == missing
-  expect upload_files(kew, ["{cut}50\n2026-08-01 12:30:00.250\n"], fields).int_at("added") == 3
+  expect upload_by(kew, "local", "{cut}50\n2026-08-01 12:30:00.250\n", date).int_at("added") == 3
   expect day_ending(admin, "kew", "2026-08-02") == "24,3,6,true,complete,24"
 }
 
 fn check_cut_offsets(admin: TestClient, kew: TestClient, adelaide: TestClient) {
   cut = "2026-06-01T08:10:00Z\n2026-06-01T08:30:00"
-  expect refused_at(upload_local(kew, cut)) == "line 2"
-  expect upload_local(kew, "{cut}Z").int_at("added") == 2
+  expect refusal_in(upload_by(kew, "local", cut)) == "400 bad_file at line 2"
+  expect upload_by(kew, "local", "{cut}Z").int_at("added") == 2
   expect day_ending(admin, "kew", "2026-06-01") == missing
   expect day_ending(admin, "kew", "2026-06-02") == "24,2,4,true,partial,0"
 
-  expect refused_at(upload_files(adelaide, ["2026-07-13T08:45:00+09"])) == "line 1"
+  expect refusal_in(upload_files(adelaide, ["2026-07-13T08:45:00+09"])) == "400 bad_file at line 1"
   expect upload_files(adelaide, ["2026-07-13T08:45:00+09:30"]).int_at("added") == 1
   expect day_ending(admin, "adelaide", "2026-07-13") == "24,1,5,true,partial,0"
   expect day_ending(admin, "adelaide", "2026-07-14") == missing
@@ -66,7 +54,7 @@ fn check_whole_endings(admin: TestClient, kew: TestClient) {
     "\"2026-06-03 10:03:00\"",
     "2026-06-03 10:04:00\r\n",
   ] {
-    expect upload_local(kew, file).int_at("added") == 1
+    expect upload_by(kew, "local", file).int_at("added") == 1
   }
 
   expect day_ending(admin, "kew", "2026-06-04") == "24,5,10,true,partial,0"
@@ -74,13 +62,15 @@ fn check_whole_endings(admin: TestClient, kew: TestClient) {
 
 fn check_decimal_commas(admin: TestClient, kew: TestClient) {
   rows = "2026-07-12 10:30:00,250\n2026-07-12 10:30:00,750\n"
-  expect refused_at(upload_local(kew, rows)) == "line 1"
-  expect refused_at(upload_local(kew, "timestamp\n{rows}")) == "line 2"
-  expect refused_at(upload_local(kew, "timestamp,volts\n2026-07-12 10:30:00,250,3.1\n")) == "line 2"
-  expect refused_at(upload_local(kew, "2026-07-12 10:30:00,250;3,1\n")) == "line 1"
+  expect refusal_in(upload_by(kew, "local", rows)) == "400 bad_file at line 1"
+  expect refusal_in(upload_by(kew, "local", "timestamp\n{rows}")) == "400 bad_file at line 2"
+  expect refusal_in(upload_by(kew, "local", "timestamp,volts\n2026-07-12 10:30:00,250,3.1\n"))
+    == "400 bad_file at line 2"
+  expect refusal_in(upload_by(kew, "local", "2026-07-12 10:30:00,250;3,1\n"))
+    == "400 bad_file at line 1"
 
   with_offset = "2026-07-10T08:30:00,250000000+01:00\n"
-  expect refused_at(upload_files(kew, [with_offset], clock_field("Z"))) == "line 1"
+  expect refusal_in(upload_by(kew, "Z", with_offset)) == "400 bad_file at line 1"
   for day in 10..=13 { expect day_ending(admin, "kew", "2026-07-{day}") == missing }
 }
 
@@ -91,7 +81,7 @@ fn check_other_commas(admin: TestClient, kew: TestClient) {
     "2026-07-14T10:32:00+01:00,250\n",
     "2026-07-14 10:33:00,hail\n",
   ] {
-    expect upload_local(kew, file).int_at("added") == 1
+    expect upload_by(kew, "local", file).int_at("added") == 1
   }
 
   expect post_tips(kew, ["2026-07-14T09:30:00Z"]).int_at("duplicates") == 1
@@ -106,7 +96,7 @@ fn check_counts(admin: TestClient, kew: TestClient) {
     ("timestamp,volts, Count\n{ten},3.1, 1\n{eleven},3.1,2\n", 3),
     ("timestamp,tips\n{ten},1\n{eleven}\n", 3),
   ] {
-    expect refused_at(upload_files(kew, [file], date)) == "line {line}"
+    expect refusal_in(upload_files(kew, [file], date)) == "400 bad_file at line {line}"
   }
 
   expect day_ending(admin, "kew", "2026-07-21") == missing
@@ -123,8 +113,7 @@ fn check_reused_key(admin: TestClient, kew: TestClient) {
     ("2026-07-23T10:00:00Z\n", "2026-07-24", 1),
   ] {
     receipt = upload_files(keyed, [file], whole_day(date))
-    expect receipt.status() == 200
-    expect receipt.int_at("added") == added and receipt.int_at("duplicates") == 1 - added
+    expect receipt.status() == 200 and counts(receipt) == (added, 1 - added)
     expect day_ending(admin, "kew", date) == "24,1,2,true,complete,24"
   }
 }

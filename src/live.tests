@@ -1,7 +1,7 @@
-import server/scenarios { OpenStream, TestClient, anonymous, checkpoint, move_clock }
+import server/scenarios { OpenStream, TestClient, anonymous, move_clock }
 import ./network {
   add_station, log_in, mark_outage, move_first_date, pair, post_period, post_tips, rows_in,
-  set_up_station, with_server,
+  server_time, set_up_station, with_server,
 }
 
 test "the page shows each station's hours and days, with the wettest first" with scenarios {
@@ -207,8 +207,8 @@ test "an open page hears within a minute of a silence, and of an outage's start 
     var shown = "08:32 UTC"
     for (minute, ending) in [(2, "UTC silent"), (4, "UTC silent out of order"), (6, "UTC silent")] {
       // This reads up to just before the change, and then to 40 seconds after it.
-      nine_am = Moment.from_ms(checkpoint().at).round_down(1h)
-      _ = events.read_for(nine_am + 1m * minute + 900ms - Moment.from_ms(checkpoint().at))
+      nine_am = server_time().round_down(1h)
+      _ = events.read_for(nine_am + 1m * minute + 900ms - server_time())
       expect figures(admin).ends_with(shown)
       _ = events.read_for(1s)
       expect events.read_for(39s).any(event => event.contains("changed"))

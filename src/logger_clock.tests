@@ -1,8 +1,5 @@
 import tzdata
-
-fn at(timestamp: Str) -> Moment { time.parse(timestamp) else panic("not a timestamp") }
-
-fn zone_named(name: Str) -> Zone { tzdata.load(name) else panic("not a zone") }
+import ./times { at, zone_named }
 
 fn local(name: Str) -> LoggerClock { :local(zone_named(name)) }
 

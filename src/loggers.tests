@@ -3,9 +3,10 @@ import tasks
 import time
 import server/scenarios { Reply, TestClient, anonymous, power_loss, start, wait }
 import ./network {
-  add_station, clock_field, day_ending, log_in, logger_for, move_first_date, pair, post_period,
-  post_tips, whole_day, set_up_station, tenths_on, upload_files, with_server,
+  add_station, clock_field, day_ending, log_in, logger_for, move_first_date, pair, post_or_upload,
+  post_period, post_tips, set_up_station, tenths_on, upload_files, whole_day, with_server,
 }
+import ./times { at }
 
 test "tips go to their own hour and day, in a day of 25 hours" with scenarios {
   with_server(() => {
@@ -94,8 +95,8 @@ test "only a logger whose key is live sends tips, and it can't read totals" with
 
 // Three batches of two tips, each of which shares one with the next. The middle one is a file.
 fn post_batch(logger: TestClient, batch: Int) -> Reply {
-  pair: List<Text> = ["2027-02-01T12:0{batch}:00Z", "2027-02-01T12:0{batch + 1}:00Z"]
-  if batch == 1 { upload_files(logger, [pair.join("\n")]) } else { post_tips(logger, pair) }
+  timestamps: List<Text> = ["2027-02-01T12:0{batch}:00Z", "2027-02-01T12:0{batch + 1}:00Z"]
+  post_or_upload(logger, batch == 1, [], timestamps)
 }
 
 test "overlapping batches that arrive together count each tip once" with scenarios {
@@ -172,7 +173,7 @@ test "a batch that would overfill a day saves none of its tips, by either route"
   with_server(() => {
     admin = log_in("admin")
     logger = set_up_station(admin, "kew", bucket: 1)
-    nine_am = time.parse("2027-02-01T09:00:00Z") else panic("not a timestamp")
+    nine_am = at("2027-02-01T09:00:00Z")
     all_but_one = List.filled_by(19_999, i => time.format(nine_am + 1s * i))
     expect upload_files(logger, [all_but_one.join("\n")]).int_at("added") == 19_999
 

@@ -7,7 +7,7 @@ import server/scenarios { anonymous }
 import server/two_worlds
 import ./network {
   add_coordinator, add_station, log_in, logger_for, mark_outage, move_first_date, pair, post_period,
-  post_tips, set_up_station, whole_day, upload_files, with_server,
+  post_tips, set_up_station, upload_files, whole_day, with_server,
 }
 
 // What the server keeps apart is stations. Coordinators look after all of them.

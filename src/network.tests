@@ -3,24 +3,35 @@
 import csv
 import json
 import multipart
-import server/scenarios { Reply, TestClient, anonymous, as_user }
+import server/scenarios { Reply, TestClient, anonymous, as_user, checkpoint, move_clock }
 import ./main
+import ./times { at }
 
 pub fn with_server(scene: fn()) {
   scenarios.run(main.main, settings: ["ADMIN_NAME=admin", "ADMIN_PASSWORD=admin password"], scene)
 }
+
+pub fn server_time() -> Moment { Moment.from_ms(checkpoint().at) }
+
+pub fn set_clock(timestamp: Str) { move_clock(at(timestamp) - server_time()) }
 
 // Restarts the server with this ADMIN_NAME.
 pub fn start_as(name: Str) {
   scenarios.start(["ADMIN_NAME={name}", "ADMIN_PASSWORD={name} password"])
 }
 
-pub fn log_in_reply(name: Str) -> Reply {
-  login = json.object().put("name", name).put("password", "{name} password").finish()
-  anonymous().post("/login", login)
+fn login_of(name: Str) -> Text {
+  json.object().put("name", name).put("password", "{name} password").finish()
 }
 
+pub fn log_in_reply(name: Str) -> Reply { anonymous().post("/login", login_of(name)) }
+
 pub fn log_in(name: Str) -> TestClient { as_user(name).with_login(log_in_reply(name)) }
+
+// Returns the new coordinator's id.
+pub fn add_coordinator(admin: TestClient, name: Str) -> Text {
+  admin.post("/coordinators", login_of(name)).text_at("id")
+}
 
 pub fn id_of(admin: TestClient, name: Str) -> Text {
   listed = admin.get("/coordinators")
@@ -72,7 +83,7 @@ pub fn move_first_date(coordinator: TestClient, code: Str, date: Str) -> Reply {
 }
 
 pub fn post_tips(logger: TestClient, timestamps: [Text]) -> Reply {
-  logger.post("/tips", json.object().put("tips", timestamps).finish())
+  post_period(logger, [], timestamps)
 }
 
 // Posts the tips with fields that give a period, as `pair` and `whole_day` do.
@@ -87,6 +98,51 @@ pub fn pair(from: Str, to: Str) -> List<(Text, Text)> { [("from", from), ("to", 
 pub fn whole_day(date: Str) -> List<(Text, Text)> { [("date", date)] }
 
 pub fn clock_field(clock: Str) -> List<(Text, Text)> { [("clock", clock)] }
+
+// Returns a file with these rows, each of which has its line end.
+pub fn file_of(rows: [Text]) -> Text { rows.map(row => "{row}\n").join("") }
+
+pub fn upload_files(logger: TestClient, files: [Str], fields: [(Text, Text)] = []) -> Reply {
+  var parts = files.map(file => multipart.Part.file("file", "tips.csv", "text/csv", file))
+  for (name, value) in fields { parts.push(:field(name, value)) }
+  form = multipart.encode(parts) catch _ { panic("these parts can be encoded") }
+  logger.with_header("content-type", form.content_type)
+    .call_with_bytes("POST", "/uploads", form.body)
+}
+
+// Uploads one file with this `clock`, and any fields that give a period.
+pub fn upload_by(
+  logger: TestClient,
+  clock: Str,
+  file: Str,
+  period: List<(Text, Text)> = [],
+) -> Reply {
+  upload_files(logger, [file], clock_field(clock) + period)
+}
+
+// For a test that tries both of a logger's routes. The file's last row has no line end.
+pub fn post_or_upload(
+  logger: TestClient,
+  as_file: Bool,
+  period: [(Text, Text)],
+  timestamps: [Text] = [],
+) -> Reply {
+  if as_file { return upload_files(logger, [timestamps.join("\n")], period) }
+  post_period(logger, period, timestamps)
+}
+
+// Returns how many tips were added, and how many were duplicates.
+pub fn counts(receipt: Reply) -> (Int, Int) {
+  (receipt.int_at("added"), receipt.int_at("duplicates"))
+}
+
+// Returns a refusal's status and code, and the line or the field that it names, if any. Examples
+// are "422 future_tip", "400 bad_file at line 2" and "400 bad_request for clock".
+pub fn refusal_in(reply: Reply) -> Text {
+  (summary, message) = ("{reply.status()} {reply.text_at("error")}", reply.text_at("message"))
+  if message.starts_with("line ") { return "{summary} at {message.cut(':').0}" }
+  if reply.body.contains(`"field":`) { "{summary} for {reply.text_at("field")}" } else { summary }
+}
 
 pub fn mark_outage(
   coordinator: TestClient,
@@ -136,23 +192,6 @@ pub fn daily_tips(coordinator: TestClient, query: Str) -> List<(Text, Text, Int)
   sheet = coordinator.get("/exports/daily.csv?{query}")
   expect sheet.status() == 200
   csv.decode<DailyRow>(sheet.body, ',').map(row => (row.station, row.date, row.tips))
-}
-
-// Returns a file with these rows, each of which has its line end.
-pub fn file_of(rows: [Text]) -> Text { rows.map(row => "{row}\n").join("") }
-
-pub fn upload_files(logger: TestClient, files: [Str], fields: [(Text, Text)] = []) -> Reply {
-  var parts = files.map(file => multipart.Part.file("file", "tips.csv", "text/csv", file))
-  for (name, value) in fields { parts.push(:field(name, value)) }
-  form = multipart.encode(parts) catch _ { panic("these parts can be encoded") }
-  logger.with_header("content-type", form.content_type)
-    .call_with_bytes("POST", "/uploads", form.body)
-}
-
-// Returns the new coordinator's id.
-pub fn add_coordinator(admin: TestClient, name: Str) -> Text {
-  login = json.object().put("name", name).put("password", "{name} password").finish()
-  admin.post("/coordinators", login).text_at("id")
 }
 
 // The text of each of the storm page's table rows, with a space between its cells.

@@ -2,17 +2,14 @@
 // old data.
 import random
 import time
-import server/scenarios { TestClient, checkpoint, move_clock, start }
+import server/scenarios { TestClient, start }
 import ./network {
   add_station, day_ending, hour_statuses, log_in, mark_outage, move_first_date, pair, post_period,
-  post_tips, rows_in, set_up_station, upload_files, whole_day, with_server,
+  post_tips, rows_in, set_clock, set_up_station, upload_files, whole_day, with_server,
 }
+import ./times { at }
 
 const kews_file = "timestamp\n2026-10-25T01:45:00Z\n"
-
-fn at(timestamp: Str) -> Moment { time.parse(timestamp) else panic("not a timestamp") }
-
-fn set_clock(timestamp: Str) { move_clock(at(timestamp) - Moment.from_ms(checkpoint().at)) }
 
 test "a network's dry days are told from its days with no data" with scenarios {
   set_time_limit(120s)

@@ -1,6 +1,6 @@
-import server/scenarios { Reply, TestClient }
+import server/scenarios
 import ./network {
-  log_in, pair, post_period, set_up_station, tenths_on, upload_files, whole_day, with_server,
+  log_in, pair, post_or_upload, set_up_station, tenths_on, upload_files, whole_day, with_server,
 }
 
 fn minutes(from: Int, to: Int) -> Period {
@@ -44,16 +44,6 @@ test "a station with all its stretches can still repeat, lengthen and join them"
   expect meeting(state, "kew", minutes(0, 50)) == [minutes(9, 21), minutes(30, 32), minutes(40, 41)]
 }
 
-fn send(
-  logger: TestClient,
-  as_file: Bool,
-  fields: [(Text, Text)],
-  timestamps: [Text] = [],
-) -> Reply {
-  if as_file { return upload_files(logger, [timestamps.join("\n")], fields) }
-  post_period(logger, fields, timestamps)
-}
-
 test "a period is both from and a later to, or a date alone" with scenarios {
   as_file = each(false, true)
   with_server(() => {
@@ -61,7 +51,8 @@ test "a period is both from and a later to, or a date alone" with scenarios {
     (from, to) = ("2027-02-01T12:00:00Z", "2027-02-01T12:00:00.000001Z")
     (both, date) = (pair(from, to), whole_day("2027-02-02"))
     for fields in [both, date] {
-      expect send(logger, as_file, fields).body == `{"station":"kew","added":0,"duplicates":0}`
+      expect post_or_upload(logger, as_file, fields).body
+        == `{"station":"kew","added":0,"duplicates":0}`
     }
 
     bad: List<List<(Text, Text)>> = [
@@ -78,7 +69,9 @@ test "a period is both from and a later to, or a date alone" with scenarios {
       whole_day(from),
     ]
 
-    for fields in bad { expect send(logger, as_file, fields).status() == 400 }
+    for fields in bad {
+      expect post_or_upload(logger, as_file, fields).status() == 400
+    }
   })
 }
 
@@ -120,22 +113,23 @@ test "a period is in the record, at most 15 minutes ahead, and has all its tips"
       (whole_day("0000-01-01"), "before_record"),
       (whole_day("2011-12-30"), "irregular_day"),
     ] {
-      refusal = send(logger, as_file, fields)
+      refusal = post_or_upload(logger, as_file, fields)
       expect refusal.status() == 422 and refusal.text_at("error") == code
     }
 
     (first, last) = ("2027-01-31T20:00:00.000Z", "2027-02-01T19:59:59.999999Z")
     for stray in ["2027-01-31T19:59:59.999999Z", "2027-02-01T20:00:00.000Z"] {
-      refusal = send(logger, as_file, whole_day("2027-02-02"), [first, stray])
+      refusal = post_or_upload(logger, as_file, whole_day("2027-02-02"), [first, stray])
       expect refusal.status() == 422 and refusal.text_at("error") == "outside_period"
       expect refusal.text_at("message") == "the tip at {stray} is outside the period"
     }
 
     expect tenths_on(admin, "apia", "2027-02-02") == 0
-    expect send(logger, as_file, whole_day("2027-02-02"), [first, last]).int_at("added") == 2
-    expect send(logger, as_file, whole_day("2011-12-01")).status() == 200
+    expect post_or_upload(logger, as_file, whole_day("2027-02-02"), [first, last]).int_at("added")
+      == 2
+    expect post_or_upload(logger, as_file, whole_day("2011-12-01")).status() == 200
 
     // This spans the day that Samoa skipped.
-    expect send(logger, as_file, pair(start, soon), [first]).int_at("duplicates") == 1
+    expect post_or_upload(logger, as_file, pair(start, soon), [first]).int_at("duplicates") == 1
   })
 }

@@ -4,8 +4,10 @@ import tasks
 import time
 import server/scenarios { anonymous }
 import ./network {
-  log_in, move_first_date, post_tips, set_up_station, tenths_on, upload_files, with_server,
+  log_in, move_first_date, post_or_upload, post_tips, set_up_station, tenths_on, upload_files,
+  with_server,
 }
+import ./times { at }
 
 test "a file from a logger whose clock has reset is refused, and adds no days" with scenarios {
   with_server(() => {
@@ -129,15 +131,10 @@ test "whatever a logger sends, its station's sheet has the same days" (
     dates = csv.decode<DatedRow>(admin.get(whole_sheet).body, ',')
     expect not dates.is_empty()
     for batch in batches {
-      timestamps = batch.tips.map(((origin, hours)) => {
-        time.format((time.parse(origin.timestamp) else panic("not a timestamp")) + 1h * hours)
-      })
+      timestamps =
+        batch.tips.map(((origin, hours)) => time.format(at(origin.timestamp) + 1h * hours))
 
-      _ = if batch.is_file {
-        upload_files(logger, [timestamps.join("\n")])
-      } else {
-        post_tips(logger, timestamps)
-      }
+      _ = post_or_upload(logger, batch.is_file, [], timestamps)
 
       sheet = admin.get(whole_sheet)
       expect sheet.status() == 200 and csv.decode<DatedRow>(sheet.body, ',') == dates

@@ -1,6 +1,7 @@
 import server/scenarios { anonymous, move_clock }
 import ./network { add_station, log_in, post_tips, set_up_station, with_server }
 import ./station { Station }
+import ./times { at }
 
 const header = "station,date,start,end,hours,tips,tenths_mm,ended,status,complete_hours"
 
@@ -115,7 +116,7 @@ test "both sheets agree with a plain count by the wall clock" (
   batches: List<List<DrawnTip>>,
   bucket: station.Bucket,
 ) {
-  eve = time.parse(place.eve) else panic("not a timestamp")
+  eve = at(place.eve)
   now = eve + 240h
   first_date = time.date(eve - 240h)
   gauge = Station { name: "Gauge", zone_name: place.zone_name, bucket, added_at: now, first_date }

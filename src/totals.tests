@@ -1,9 +1,9 @@
 import time
-import tzdata
+import ./times { at, zone_named }
 
 fn london_day(date: Str) -> Day {
-  london = tzdata.load("Europe/London") else panic("no such zone")
-  days.ending_on(london, time.Date.parse(date) else panic("not a date")) else panic("no such day")
+  days.ending_on(zone_named("Europe/London"), time.date(at("{date}T00:00:00Z")))
+    else panic("no such day")
 }
 
 test "each tip adds a bucket to its own hour, and to the day" {

@@ -1,8 +1,7 @@
 // The owner's cases for first dates, in order on one server. upgrade.tests has the one on old data.
-import time
-import server/scenarios { TestClient, anonymous, checkpoint, move_clock, start }
+import server/scenarios { TestClient, anonymous, start }
 import ./network {
-  daily_tips, log_in, move_first_date, post_tips, rows_in, set_up_station, upload_files,
+  daily_tips, log_in, move_first_date, post_tips, rows_in, set_clock, set_up_station, upload_files,
   with_server,
 }
 
@@ -11,8 +10,7 @@ const kews_october = "station=kew&from=2026-10-01&to=2026-10-31"
 
 test "a network's records are started, moved and read" with scenarios {
   with_server(() => {
-    morning = time.parse("2027-01-07T09:30:00Z") else panic("not a timestamp")
-    move_clock(morning - Moment.from_ms(checkpoint().at))
+    set_clock("2027-01-07T09:30:00Z")
     admin = log_in("admin")
     changi = set_up_station(admin, "changi", "Asia/Singapore", first_date: "2026-12-01")
     kew = set_up_station(admin, "kew", "Europe/London", first_date: "2026-10-25")
