@@ -47,6 +47,27 @@ test "a coordinator replaces the password that the admin chose" with scenarios {
   })
 }
 
+test "a new admin removes the one before, whom no restart brings back" with scenarios {
+  with_server(() => {
+    kew = set_up_station(network.log_in("admin"), "kew", "Europe/London", 2, "2026-06-01")
+    start_as("second")
+    (admin, second) = (network.log_in("admin"), network.log_in("second"))
+    second_path = "/coordinators/{id_of(second, "second")}"
+    expect admin.delete(second_path).status() == 403 and second.delete(second_path).status() == 403
+    expect second.delete("/coordinators/{id_of(second, "admin")}").status() == 204
+    expect admin.get("/stations").status() == 401 and log_in_reply("admin").status() == 401
+    expect post_tips(kew, ["2027-01-07T09:00:00Z"]).int_at("added") == 1
+
+    start_as("admin")
+    expect log_in_reply("admin").status() == 401
+
+    start_as("third")
+    third = network.log_in("third")
+    expect second.delete("/coordinators/{id_of(third, "third")}").status() == 403
+    expect third.delete(second_path).status() == 204
+  })
+}
+
 type AdminName = admin | second | third | fourth
 
 // The store's ids, and its list of members, go by the clock. So they can't say who came first.

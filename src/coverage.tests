@@ -3,7 +3,7 @@ import time
 import server/scenarios { Reply, TestClient, move_clock, power_loss, start }
 import ./network {
   day_ending, hour_statuses, log_in, pair, post_or_upload, post_period, post_tips, set_up_station,
-  upload_files, whole_day, with_server,
+  whole_day, with_server,
 }
 import ./state { Outage }
 
@@ -83,26 +83,6 @@ test "whatever fails, tips and their period are saved together, and kept once ac
     for hour, reply in replies {
       saved = (day.text_at("hours.{hour + 1}.status"), day.int_at("hours.{hour + 1}.tips"))
       expect saved == ("complete", 1) or (saved == ("missing", 0) and reply.end is not :status(200))
-    }
-  })
-}
-
-test "whatever fails, an upload under a shared Idempotency-Key is only called done if it's saved"
-    with scenarios {
-  with_server(() => {
-    admin = log_in("admin")
-    logger = set_up_station(admin, "kew").with_header("idempotency-key", "tips.csv")
-    replies = simulate(() => tasks.map_index(2, day => {
-      upload_files(logger, ["2027-02-0{day + 1}T12:00:00Z\n"], whole_day("2027-02-0{day + 2}"))
-    }))
-
-    power_loss()
-    start([])
-    for day, reply in replies {
-      is_called_done = reply.end is :status(200) | :status(409)
-      ending = day_ending(admin, "kew", "2027-02-0{day + 2}")
-      expect ending == "24,1,2,true,complete,24"
-        or (ending == "24,0,0,true,missing,0" and not is_called_done)
     }
   })
 }

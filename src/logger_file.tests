@@ -1,3 +1,9 @@
+import server/scenarios
+import ./network {
+  day_ending, log_in, post_tips, refusal_in, set_up_station, upload_by, upload_files, whole_day,
+  with_server,
+}
+
 fn seconds_in(file: Str) -> List<Int> { read_tips(file, none).map(moment => moment.seconds()) }
 
 fn complaint_about(file: [u8], clock: LoggerClock? = none) -> Text {
@@ -318,3 +324,115 @@ test "whole rows are read, whatever their other columns hold" {
 }
 
 test "no file causes a panic" (file: List<u8>) { _ = complaint_about(file) }
+
+// The rest send their files to the server, and check what it then has.
+
+test "a file that's cut off in a fraction saves nothing, and the whole one then counts once"
+    with scenarios {
+  with_server(() => {
+    admin = log_in("admin")
+    kew = set_up_station(admin, "kew", "Europe/London", 2, "2026-06-01")
+    date = whole_day("2026-08-02")
+    cut = "2026-08-01 10:30:00.250\n2026-08-01 11:30:00.2"
+    expect refusal_in(upload_by(kew, "local", cut, date)) == "400 bad_file at line 2"
+    expect day_ending(admin, "kew", "2026-08-02") == "24,0,0,true,missing,0"
+    expect upload_by(kew, "local", "{cut}50\n2026-08-01 12:30:00.250\n", date).int_at("added") == 3
+    expect day_ending(admin, "kew", "2026-08-02") == "24,3,6,true,complete,24"
+  })
+}
+
+test "a file that's cut off in an offset puts no tip in the wrong day" with scenarios {
+  with_server(() => {
+    admin = log_in("admin")
+    kew = set_up_station(admin, "kew", "Europe/London", 2, "2026-06-01")
+    adelaide = set_up_station(admin, "adelaide", "Australia/Adelaide", 5, "2026-06-01")
+    cut = "2026-06-01T08:10:00Z\n2026-06-01T08:30:00"
+    expect refusal_in(upload_by(kew, "local", cut)) == "400 bad_file at line 2"
+    expect upload_by(kew, "local", "{cut}Z").int_at("added") == 2
+    expect day_ending(admin, "kew", "2026-06-01") == "24,0,0,true,missing,0"
+    expect day_ending(admin, "kew", "2026-06-02") == "24,2,4,true,partial,0"
+
+    expect refusal_in(upload_files(adelaide, ["2026-07-13T08:45:00+09"]))
+      == "400 bad_file at line 1"
+    expect upload_files(adelaide, ["2026-07-13T08:45:00+09:30"]).int_at("added") == 1
+    expect day_ending(admin, "adelaide", "2026-07-13") == "24,1,5,true,partial,0"
+    expect day_ending(admin, "adelaide", "2026-07-14") == "24,0,0,true,missing,0"
+  })
+}
+
+test "a file is saved if its ending shows that its last timestamp is whole" with scenarios {
+  with_server(() => {
+    admin = log_in("admin")
+    kew = set_up_station(admin, "kew", "Europe/London", 2, "2026-06-01")
+    for file in [
+      "2026-06-03T10:00:00+01\n",
+      "2026-06-03T10:01:00+0100",
+      "2026-06-03 10:02:00,3.1",
+      "\"2026-06-03 10:03:00\"",
+      "2026-06-03 10:04:00\r\n",
+    ] {
+      expect upload_by(kew, "local", file).int_at("added") == 1
+    }
+
+    expect day_ending(admin, "kew", "2026-06-04") == "24,5,10,true,partial,0"
+  })
+}
+
+test "a file that may have decimal commas saves nothing" with scenarios {
+  with_server(() => {
+    admin = log_in("admin")
+    kew = set_up_station(admin, "kew", "Europe/London", 2, "2026-06-01")
+    rows = "2026-07-12 10:30:00,250\n2026-07-12 10:30:00,750\n"
+    expect refusal_in(upload_by(kew, "local", rows)) == "400 bad_file at line 1"
+    expect refusal_in(upload_by(kew, "local", "timestamp\n{rows}")) == "400 bad_file at line 2"
+    expect refusal_in(upload_by(kew, "local", "timestamp,volts\n2026-07-12 10:30:00,250,3.1\n"))
+      == "400 bad_file at line 2"
+    expect refusal_in(upload_by(kew, "local", "2026-07-12 10:30:00,250;3,1\n"))
+      == "400 bad_file at line 1"
+
+    with_offset = "2026-07-10T08:30:00,250000000+01:00\n"
+    expect refusal_in(upload_by(kew, "Z", with_offset)) == "400 bad_file at line 1"
+    for day in 10..=13 {
+      expect day_ending(admin, "kew", "2026-07-{day}") == "24,0,0,true,missing,0"
+    }
+  })
+}
+
+test "a comma that can't be a decimal one starts a column" with scenarios {
+  with_server(() => {
+    admin = log_in("admin")
+    kew = set_up_station(admin, "kew", "Europe/London", 2, "2026-06-01")
+    for file in [
+      "timestamp,record\n2026-07-14 10:30:00,250\n",
+      "2026-07-14 10:31:00.5,250\n",
+      "2026-07-14T10:32:00+01:00,250\n",
+      "2026-07-14 10:33:00,hail\n",
+    ] {
+      expect upload_by(kew, "local", file).int_at("added") == 1
+    }
+
+    expect post_tips(kew, ["2026-07-14T09:30:00Z"]).int_at("duplicates") == 1
+    expect day_ending(admin, "kew", "2026-07-15") == "24,4,8,true,partial,0"
+  })
+}
+
+test "a file with counts is only saved if each of them is 1" with scenarios {
+  with_server(() => {
+    admin = log_in("admin")
+    kew = set_up_station(admin, "kew", "Europe/London", 2, "2026-06-01")
+    (ten, eleven, noon) = ("2026-07-20T10:00:00Z", "2026-07-20T11:00:00Z", "2026-07-20T12:00:00Z")
+    date = whole_day("2026-07-21")
+    for (file, line) in [
+      ("timestamp,tips\n{ten},0\n{eleven},0\n{noon},7\n", 2),
+      ("timestamp,volts, Count\n{ten},3.1, 1\n{eleven},3.1,2\n", 3),
+      ("timestamp,tips\n{ten},1\n{eleven}\n", 3),
+    ] {
+      expect refusal_in(upload_files(kew, [file], date)) == "400 bad_file at line {line}"
+    }
+
+    expect day_ending(admin, "kew", "2026-07-21") == "24,0,0,true,missing,0"
+    ones = "timestamp,tips,record\n{ten},1,41\n{eleven},1,42\n"
+    expect upload_files(kew, [ones], date).int_at("added") == 2
+    expect day_ending(admin, "kew", "2026-07-21") == "24,2,4,true,complete,24"
+  })
+}

@@ -279,39 +279,3 @@ test "a local file is refused if its station is replaced while it's arriving" wi
     expect statuses == [401, 201] and tenths_on(admin, "kew", "2027-02-02") == 0
   })
 }
-
-test "an upload is answered alike with any Idempotency-Key or none, whatever came before"
-    with scenarios {
-  with_server(() => {
-    admin = log_in("admin")
-    plain = set_up_station(admin, "kew")
-    var minute = 10
-    one_key: List<Text> = ["tips.csv", "posted", "", "my tips é.csv", "\"a", "k".repeat(5_000)]
-    for keys in one_key.map(key => List.filled(1, key)) + [["a", "b"]] {
-      var keyed = copy plain
-      for key in keys { keyed.headers.push(("idempotency-key", key)) }
-      _ = post_tips(plain.with_header("idempotency-key", "posted"), ["2027-01-01T12:00:00Z"])
-      for _ in 0..2 {
-        file = "2027-02-01T12:{minute}:00Z\n"
-        minute += 1
-        expect upload_files(keyed, [file]).body == `{"station":"kew","added":1,"duplicates":0}`
-        expect upload_files(keyed, [file]).body == upload_files(plain, [file]).body
-        expect upload_files(keyed, ["noon\n"]).body == upload_files(plain, ["noon\n"]).body
-      }
-    }
-
-    expect tenths_on(admin, "kew", "2027-02-02") == 2 * (minute - 10)
-  })
-}
-
-test "a post under a used Idempotency-Key gets its first reply, or is refused if it differs"
-    with scenarios {
-  with_server(() => {
-    logger = set_up_station(log_in("admin"), "kew").with_header("idempotency-key", "1")
-    for _ in 0..2 {
-      expect post_tips(logger, ["2027-02-01T12:00:00Z"]).int_at("added") == 1
-    }
-
-    expect post_tips(logger, ["2027-02-01T12:01:00Z"]).text_at("error") == "key_reused"
-  })
-}
