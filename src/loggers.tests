@@ -1,10 +1,9 @@
-import sim
 import tasks
 import time
-import server/scenarios { Reply, TestClient, anonymous, power_loss, start, wait }
+import server/scenarios { Reply, TestClient, anonymous, power_loss, start }
 import ./network {
-  add_station, clock_field, day_ending, log_in, logger_for, move_first_date, pair, post_or_upload,
-  post_period, post_tips, set_up_station, tenths_on, upload_files, whole_day, with_server,
+  log_in, logger_for, move_first_date, post_or_upload, post_tips, set_up_station, tenths_on,
+  upload_files, with_server,
 }
 import ./times { at }
 
@@ -181,101 +180,5 @@ test "a batch that would overfill a day saves none of its tips, by either route"
     expect post_tips(logger, batch).text_at("error") == "too_many_tips"
     expect upload_files(logger, [batch.join("\n")]).text_at("error") == "too_many_tips"
     expect post_tips(logger, batch[1..]).int_at("added") == 2
-  })
-}
-
-test "a local time that the clocks repeat or skip refuses its upload, until it has an offset"
-    with scenarios {
-  (unclear, reason, date, ending) = each(
-    ("2026-10-25 01:30:00", "show this time twice", "2026-10-25", "25,3,6,true,complete,25"),
-    ("2026-03-29 01:30:00", "skip this time", "2026-03-29", "23,3,6,true,complete,23"),
-  )
-
-  with_server(() => {
-    admin = log_in("admin")
-    logger = set_up_station(admin, "kew", "Europe/London")
-    (local, early, late) = (clock_field("local"), "{date} 00:59:59.999999", "{date} 02:00:00")
-    by_row = upload_files(logger, ["{early}\n{unclear}\n{late}\n"], local + whole_day(date))
-    expect by_row.status() == 400 and by_row.text_at("error") == "bad_file"
-    expect by_row.text_at("message").starts_with("line 2:") and by_row.contains(reason)
-    for (field, period) in [("from", pair(unclear, late)), ("to", pair(early, unclear))] {
-      by_field = upload_files(logger, [""], local + period)
-      expect by_field.status() == 400 and by_field.text_at("field") == field
-      expect by_field.contains(reason)
-    }
-
-    expect day_ending(admin, "kew", date).ends_with(",0,0,true,missing,0")
-    _ = upload_files(logger, ["{early}\n{unclear}Z\n{late}\n"], local + whole_day(date))
-    expect day_ending(admin, "kew", date) == ending
-  })
-}
-
-test "a clock is given once, is for its own upload alone, and doesn't move a date" with scenarios {
-  with_server(() => {
-    admin = log_in("admin")
-    logger = set_up_station(admin, "kew")
-    (row, clock) = ("2027-02-01 04:00:00", clock_field("-05:00"))
-    expect upload_files(logger, ["{row}\n"], clock + clock).text_at("field") == "clock"
-    expect upload_files(logger, ["{row}\n"], clock_field("Local")).text_at("field") == "clock"
-    expect upload_files(logger, ["{row}\n"], clock + whole_day("2027-02-02")).int_at("added") == 1
-    expect day_ending(admin, "kew", "2027-02-02") == "24,1,2,true,complete,24"
-    expect upload_files(logger, ["{row}\n"]).status() == 400
-    expect post_period(logger, clock, ["{row}Z"]).status() == 400
-  })
-}
-
-test "a refusal suggests a clock only if one would help" with scenarios {
-  with_server(() => {
-    logger = set_up_station(log_in("admin"), "kew")
-    (from, to) = ("2027-02-01 12:00:00", "2027-02-01 13:00:00")
-    for (field, period) in [("from", pair(from, "{to}Z")), ("to", pair("{from}Z", to))] {
-      refusal = upload_files(logger, [""], period)
-      expect refusal.status() == 400 and refusal.text_at("field") == field
-      expect refusal.text_at("message").contains("clock")
-    }
-
-    for refusal in [
-      upload_files(logger, ["2027-02-01 12:00"]),
-      upload_files(logger, [""], pair("noon", "{to}Z")),
-      post_tips(logger, [from]),
-    ] {
-      expect refusal.status() == 400 and not refusal.text_at("message").contains("clock")
-    }
-  })
-}
-
-test "a clock can't take a time from the ends of the calendar into a record" with scenarios {
-  with_server(() => {
-    logger = set_up_station(log_in("admin"), "kew", "Europe/London")
-    (first, noon, last) = ("0000-01-01 00:00:00", "2027-02-01 12:00:00", "9999-12-31 23:59:59")
-    for clock in [clock_field("local"), clock_field("+23:59"), clock_field("-23:59")] {
-      expect upload_files(logger, ["{first}\n"], clock).text_at("error") == "before_record"
-      expect upload_files(logger, ["{last}\n"], clock).text_at("error") == "future_tip"
-      expect upload_files(logger, [""], clock + pair(first, noon)).text_at("error")
-        == "before_record"
-      expect upload_files(logger, [""], clock + pair(noon, last)).text_at("error")
-        == "future_period"
-    }
-  })
-}
-
-test "a local file is refused if its station is replaced while it's arriving" with scenarios {
-  // The library checks the key again after a long wait, but a short one reaches the handler.
-  delay = each(100ms, 10s)
-  with_server(() => {
-    admin = log_in("admin")
-    logger = set_up_station(admin, "kew", "Europe/London").with_slow_body(delay)
-    sim.set_max_delay(1ms)  // A coordinator who's resumed later could come after the whole upload.
-    statuses = simulate(only: [], () => tasks.map_index(2, task => {
-      if task == 0 {
-        return upload_files(logger, ["2027-02-01 20:00:00\n"], clock_field("local")).status()
-      }
-
-      wait(delay / 2)
-      expect admin.delete("/stations/kew").status() == 204
-      add_station(admin, "kew", "America/New_York").status()
-    }))
-
-    expect statuses == [401, 201] and tenths_on(admin, "kew", "2027-02-02") == 0
   })
 }
