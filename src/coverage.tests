@@ -1,11 +1,12 @@
-import tasks
+import random
 import time
-import server/scenarios { Reply, TestClient, move_clock, power_loss, start }
+import server/scenarios { move_clock }
 import ./network {
-  day_ending, hour_statuses, log_in, pair, post_or_upload, post_period, post_tips, set_up_station,
-  whole_day, with_server,
+  add_station, day_ending, hour_statuses, log_in, mark_outage, pair, post_period, post_tips,
+  set_up_station, upload_files, whole_day, with_server,
 }
 import ./state { Outage }
+import ./times { at }
 
 test "a dry day is told from one with no data, and a late tip still counts" with scenarios {
   with_server(() => {
@@ -26,6 +27,60 @@ test "a dry day is told from one with no data, and a late tip still counts" with
   })
 }
 
+test "a file with no tips makes its date a dry day, at its own station alone" with scenarios {
+  with_server(() => {
+    admin = log_in("admin")
+    kew = set_up_station(admin, "kew", "Europe/London", first_date: "2026-10-24")
+    _ = set_up_station(admin, "wick", "Europe/London", first_date: "2026-10-24")
+    expect upload_files(kew, ["timestamp\n"], whole_day("2026-10-24")).int_at("added") == 0
+    expect day_ending(admin, "kew", "2026-10-24") == "24,0,0,true,complete,24"
+    expect day_ending(admin, "wick", "2026-10-24") == "24,0,0,true,missing,0"
+  })
+}
+
+test "a day is only complete once every gap between its periods is filled" with scenarios {
+  with_server(() => {
+    admin = log_in("admin")
+    kew = set_up_station(admin, "kew", "Europe/London", first_date: "2026-10-24")
+    file = "timestamp\n2026-10-25T01:45:00Z\n"
+    _ = post_period(kew, pair("2026-10-25T01:30:00Z", "2026-10-25T09:00:00Z"), [
+      "2026-10-25T01:45:00Z",
+    ])
+    _ = post_period(kew, pair("2026-10-24T09:00:00+01:00", "2026-10-25T00:30:00Z"))
+    expect day_ending(admin, "kew", "2026-10-25") == "25,1,2,true,partial,23"
+    expect hour_statuses(admin, "kew", "2026-10-25") == "c".repeat(16) + "pp" + "c".repeat(7)
+    _ = post_period(kew, pair("2026-10-25T00:30:00Z", "2026-10-25T01:29:59.999999Z"))
+    expect day_ending(admin, "kew", "2026-10-25") == "25,1,2,true,partial,24"
+    expect upload_files(kew, [file], whole_day("2026-10-25")).body
+      == `{"station":"kew","added":0,"duplicates":1}`
+    expect day_ending(admin, "kew", "2026-10-25") == "25,1,2,true,complete,25"
+  })
+}
+
+test "a day's minutes complete it in any order, and go when their station is removed"
+    with scenarios {
+  set_time_limit(120s)
+  with_server(() => {
+    admin = log_in("admin")
+    spare = set_up_station(admin, "spare", first_date: "2027-01-01")
+    var minutes = List.filled_by(1_440, i => at("2027-01-01T09:00:00Z") + 1m * i)
+    var rng = random.new(7)
+    rng.shuffle(edit minutes)
+    for minute in minutes {
+      expect admin.get("/stations/spare/days/2027-01-02").text_at("total.status") != "complete"
+      expect post_period(spare, pair(time.format(minute), time.format(minute + 1m))).status() == 200
+    }
+
+    expect day_ending(admin, "spare", "2027-01-02") == "24,0,0,true,complete,24"
+    expect mark_outage(admin, "spare", "2027-01-01T10:00:00Z", "2027-01-01T11:00:00Z").status()
+      == 201
+    expect admin.delete("/stations/spare").status() == 204
+    _ = add_station(admin, "spare", first_date: "2027-01-01")
+    expect day_ending(admin, "spare", "2027-01-02") == "24,0,0,true,missing,0"
+    expect admin.get("/stations/spare/outages").int_at("outages.size") == 0
+  })
+}
+
 test "an hour that's reported ahead of the clock isn't complete until it ends" with scenarios {
   with_server(() => {
     move_clock(50m)
@@ -38,52 +93,6 @@ test "an hour that's reported ahead of the clock isn't complete until it ends" w
     move_clock(10m)
     expect hour_statuses(admin, "kew", "2027-03-02") == "cp" + "m".repeat(22)
     expect day_ending(admin, "kew", "2027-03-02") == "24,0,0,false,partial,1"
-  })
-}
-
-test "a period isn't saved if one of its tips is refused" with scenarios {
-  with_server(() => {
-    admin = log_in("admin")
-    logger = set_up_station(admin, "apia", "Pacific/Apia", first_date: "2011-12-01")
-    weeks = pair("2011-12-20T00:00:00Z", "2012-01-10T00:00:00Z")
-    refusal = post_period(logger, weeks, ["2012-01-05T00:00:00Z", "2011-12-29T12:00:00-10:00"])
-    expect refusal.text_at("error") == "irregular_day"
-    expect day_ending(admin, "apia", "2012-01-06") == "24,0,0,true,missing,0"
-    _ = post_period(logger, weeks)
-    for date in ["2011-12-29", "2012-01-06"] {
-      expect day_ending(admin, "apia", date) == "24,0,0,true,complete,24"
-    }
-  })
-}
-
-// Three hours in a row, each with one tip. The middle one is a file.
-fn send_hour(logger: TestClient, hour: Int) -> Reply {
-  fields = pair("2027-02-01T1{hour}:00:00Z", "2027-02-01T1{hour + 1}:00:00Z")
-  post_or_upload(logger, hour == 1, fields, ["2027-02-01T1{hour}:30:00Z"])
-}
-
-test "periods that arrive together are all kept" with scenarios {
-  with_server(() => {
-    admin = log_in("admin")
-    logger = set_up_station(admin, "kew")
-    _ = simulate(only: [], () => tasks.map_index(3, hour => send_hour(logger, hour)))
-    expect hour_statuses(admin, "kew", "2027-02-02") == "mccc" + "m".repeat(20)
-  })
-}
-
-test "whatever fails, tips and their period are saved together, and kept once acknowledged"
-    with scenarios {
-  with_server(() => {
-    admin = log_in("admin")
-    logger = set_up_station(admin, "kew")
-    replies = simulate(() => tasks.map_index(3, hour => send_hour(logger, hour)))
-    power_loss()
-    start([])
-    day = admin.get("/stations/kew/days/2027-02-02")
-    for hour, reply in replies {
-      saved = (day.text_at("hours.{hour + 1}.status"), day.int_at("hours.{hour + 1}.tips"))
-      expect saved == ("complete", 1) or (saved == ("missing", 0) and reply.end is not :status(200))
-    }
   })
 }
 

@@ -1,7 +1,7 @@
-import server/scenarios { OpenStream, TestClient, anonymous, move_clock }
+import server/scenarios { OpenStream, anonymous, move_clock }
 import ./network {
-  add_station, log_in, mark_outage, move_first_date, pair, post_period, post_tips, rows_in,
-  server_time, set_up_station, with_server,
+  add_station, day_ending, log_in, mark_outage, move_first_date, pair, post_period, post_tips,
+  rows_in, server_time, set_clock, set_up_station, storm_figures, with_server,
 }
 
 test "the page shows each station's hours and days, with the wettest first" with scenarios {
@@ -124,11 +124,6 @@ test "a page hears nothing more once its coordinator has signed out" with scenar
   })
 }
 
-// What follows the date in the first station's row.
-fn figures(coordinator: TestClient) -> Text {
-  rows_in(coordinator.get("/live/table").body)[0].cut_text("2027-03-02 ").1 else panic("no date")
-}
-
 test "a figure is marked if any of its own time so far isn't covered" with scenarios {
   with_server(() => {
     move_clock(90m)
@@ -145,15 +140,38 @@ test "a figure is marked if any of its own time so far isn't covered" with scena
       ("2027-02-28T09:00:00Z", "2027-02-28T10:00:00Z", "0.0 0.0 0.0 0.0"),
     ] {
       _ = post_period(logger, pair(from, to))
-      expect figures(admin) == "{expected} – 2027-03-01 10:20 UTC"
+      expect storm_figures(admin, "kew") == "{expected} – 2027-03-01 10:20 UTC"
     }
 
     // An outage that's still to come marks nothing, and one that's over only marks its own time.
     _ = mark_outage(admin, "kew", "2027-03-01T10:31:00Z", "2027-03-01T11:00:00Z")
     _ = mark_outage(admin, "kew", "2027-03-01T09:59:00Z", "2027-03-01T10:00:00Z")
-    expect figures(admin) == "0.0 0.0? 0.0? 0.0 – 2027-03-01 10:20 UTC"
+    expect storm_figures(admin, "kew") == "0.0 0.0? 0.0? 0.0 – 2027-03-01 10:20 UTC"
     _ = mark_outage(admin, "kew", "2027-03-01T10:25:00Z", "2027-03-01T10:26:00Z")
-    expect figures(admin) == "0.0? 0.0? 0.0? 0.0 – 2027-03-01 10:20 UTC"
+    expect storm_figures(admin, "kew") == "0.0? 0.0? 0.0? 0.0 – 2027-03-01 10:20 UTC"
+  })
+}
+
+test "a row's marks follow its station through a report, a silence and an outage" with scenarios {
+  with_server(() => {
+    set_clock("2027-01-07T09:30:00Z")
+    admin = log_in("admin")
+    kew = set_up_station(admin, "kew", "Europe/London", first_date: "2026-10-24")
+    _ = set_up_station(admin, "wick", "Europe/London", first_date: "2026-10-24")
+    _ = post_period(kew, pair("2027-01-06T09:00:00Z", "2027-01-07T09:20:00Z"))
+    expect storm_figures(admin, "kew") == "0.0 0.0 0.0 0.0 – 2027-01-07 09:20 GMT"
+    expect storm_figures(admin, "wick") == "0.0? 0.0? 0.0? 0.0? – – silent"
+    expect day_ending(admin, "kew", "2027-01-08") == "24,0,0,false,partial,0"
+
+    events = admin.stream("/live/events")
+    _ = events.read_for(3s)
+    set_clock("2027-01-07T09:52:00Z")
+    expect is_told(events)
+    expect storm_figures(admin, "kew") == "0.0? 0.0 0.0? 0.0 – 2027-01-07 09:20 GMT silent"
+    _ = post_period(kew, pair("2027-01-07T09:20:00Z", "2027-01-07T09:52:00Z"))
+    expect storm_figures(admin, "kew") == "0.0 0.0 0.0 0.0 – 2027-01-07 09:52 GMT"
+    _ = mark_outage(admin, "kew", "2027-01-07T08:30:00Z", "2027-01-07T12:00:00Z")
+    expect storm_figures(admin, "kew") == "0.0? 0.0? 0.0? 0.0? – 2027-01-07 09:52 GMT out of order"
   })
 }
 
@@ -164,15 +182,15 @@ test "a station is reported to its latest end in local time, if that's in its re
     logger = set_up_station(admin, "paris", "Europe/Paris")
     _ = post_period(logger, pair("2027-02-01T07:00:00Z", "2027-02-01T08:00:00Z"))
     _ = post_period(logger, pair("2027-01-01T07:00:00Z", "2027-01-01T08:00:00Z"))
-    expect figures(admin).ends_with("? – 2027-02-01 09:00 CET silent")
+    expect storm_figures(admin, "paris").ends_with("? – 2027-02-01 09:00 CET silent")
 
     // The period ends just as this record starts.
     _ = move_first_date(admin, "paris", "2027-02-02")
-    expect figures(admin).ends_with("? – – silent")
+    expect storm_figures(admin, "paris").ends_with("? – – silent")
     _ = post_period(logger, pair("2027-02-01T08:00:00Z", "2027-02-01T08:00:00.000001Z"))
-    expect figures(admin).ends_with("? – 2027-02-01 09:00 CET silent")
+    expect storm_figures(admin, "paris").ends_with("? – 2027-02-01 09:00 CET silent")
     _ = post_period(logger, pair("2027-02-28T08:00:00Z", "2027-03-01T09:10:00Z"))
-    expect figures(admin) == "0.0 0.0 0.0 0.0 – 2027-03-01 10:10 CET"
+    expect storm_figures(admin, "paris") == "0.0 0.0 0.0 0.0 – 2027-03-01 10:10 CET"
   })
 }
 
@@ -209,10 +227,10 @@ test "an open page hears within a minute of a silence, and of an outage's start 
       // This reads up to just before the change, and then to 40 seconds after it.
       nine_am = server_time().round_down(1h)
       _ = events.read_for(nine_am + 1m * minute + 900ms - server_time())
-      expect figures(admin).ends_with(shown)
+      expect storm_figures(admin, "kew").ends_with(shown)
       _ = events.read_for(1s)
       expect events.read_for(39s).any(event => event.contains("changed"))
-      expect figures(admin).ends_with(ending)
+      expect storm_figures(admin, "kew").ends_with(ending)
       shown = ending
     }
   })

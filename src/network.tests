@@ -201,3 +201,11 @@ pub fn rows_in(html: Str) -> List<Text> {
     pieces.filter(piece => not piece.is_empty()).join(" ")
   })
 }
+
+// What follows the date in a station's row on the storm page: its four figures, its last tip, and
+// how far it has reported.
+pub fn storm_figures(coordinator: TestClient, code: Str) -> Text {
+  rows = rows_in(coordinator.get("/live/table").body)
+  row = rows.first_where(it => it.starts_with("Gauge at {code} ")) else panic("no such row")
+  row.words().list()[5..].join(" ")
+}

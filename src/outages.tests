@@ -1,8 +1,8 @@
 import tasks
-import server/scenarios { anonymous, power_loss, start }
+import server/scenarios { TestClient, anonymous, power_loss, start }
 import ./network {
   add_coordinator, add_station, day_ending, hour_statuses, log_in, mark_outage, post_period,
-  set_up_station, whole_day, with_server,
+  set_up_station, upload_files, whole_day, with_server,
 }
 
 const noon = "2027-02-01T12:00:00Z"
@@ -76,6 +76,34 @@ test "outages uncover their time together, whenever it's reported, and their tip
     // The outage that it overlapped stays.
     _ = admin.delete("/stations/kew/outages/{first.text_at("id")}")
     expect hour_statuses(admin, "kew", "2027-02-02") == "ccmpmp" + "c".repeat(18)
+  })
+}
+
+fn check_blocked_day(admin: TestClient) {
+  expect day_ending(admin, "kew", "2026-10-25") == "25,1,2,true,partial,22"
+  expect hour_statuses(admin, "kew", "2026-10-25") == "c".repeat(17) + "pmp" + "c".repeat(5)
+}
+
+test "an outage outlasts a repeated period and a restart, until a coordinator withdraws it"
+    with scenarios {
+  with_server(() => {
+    admin = log_in("admin")
+    kew = set_up_station(admin, "kew", "Europe/London", first_date: "2026-10-24")
+    file = "timestamp\n2026-10-25T01:45:00Z\n"
+    _ = upload_files(kew, [file], whole_day("2026-10-25"))
+    (from, to) = ("2026-10-25T01:00:00Z", "2026-10-25T03:30:00Z")
+    path = "/stations/kew/outages/{mark_outage(admin, "kew", from, to).text_at("id")}"
+    check_blocked_day(admin)
+    expect upload_files(kew, [file], whole_day("2026-10-25")).status() == 200
+    check_blocked_day(admin)
+    start([])
+    check_blocked_day(admin)
+
+    expect mark_outage(kew, "kew", from, to).status() == 401
+    expect kew.get("/stations/kew/outages").status() == 401 and kew.delete(path).status() == 401
+    expect admin.delete(path).status() == 204
+    expect day_ending(admin, "kew", "2026-10-25") == "25,1,2,true,complete,25"
+    expect admin.delete(path).status() == 404
   })
 }
 

@@ -4,8 +4,8 @@ import tasks
 import time
 import server/scenarios { anonymous }
 import ./network {
-  log_in, move_first_date, post_or_upload, post_tips, set_up_station, tenths_on, upload_files,
-  with_server,
+  day_ending, log_in, move_first_date, post_or_upload, post_tips, set_up_station, storm_figures,
+  tenths_on, upload_files, whole_day, with_server,
 }
 import ./times { at }
 
@@ -38,6 +38,22 @@ test "a tip that a move leaves outside the record is kept, but refused if it's s
     expect move_first_date(admin, "kew", "1900-01-01").status() == 200
     expect tenths_on(admin, "kew", "2027-02-02") == 2
     expect post_tips(logger, tip).int_at("duplicates") == 1
+  })
+}
+
+test "periods that a move leaves outside the record come back when it's undone" with scenarios {
+  with_server(() => {
+    admin = log_in("admin")
+    kew = set_up_station(admin, "kew", "Europe/London", first_date: "2026-10-24")
+    _ = upload_files(kew, ["timestamp\n"], whole_day("2026-10-24"))
+    _ = upload_files(kew, ["timestamp\n2026-10-25T01:45:00Z\n"], whole_day("2026-10-25"))
+    _ = move_first_date(admin, "kew", "2026-10-27")
+    expect storm_figures(admin, "kew") == "0.0? 0.0? 0.0? 0.0? – – silent"
+    _ = move_first_date(admin, "kew", "2026-10-24")
+    expect day_ending(admin, "kew", "2026-10-24") == "24,0,0,true,complete,24"
+    expect day_ending(admin, "kew", "2026-10-25") == "25,1,2,true,complete,25"
+    expect storm_figures(admin, "kew")
+      == "0.0? 0.0? 0.0? 0.0? 2026-10-25 01:45 GMT 2026-10-25 09:00 GMT silent"
   })
 }
 
