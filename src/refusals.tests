@@ -1,13 +1,19 @@
 import server/scenarios { Reply, anonymous }
 import ./network { add_station, log_in, with_server }
 
-test "a download that a browser asks for is refused with a page" with scenarios {
+test "a refused download is a page for a browser, JSON for a program, and sign-in for a stranger"
+    with scenarios {
   with_server(() => {
-    browser = log_in("admin").with_header("accept", "text/html")
-    refusal = browser.get("/exports/hourly.csv?from=2026-10-26&to=2026-10-25")
-    expect refusal.status() == 400 and refusal.header("content-type").starts_with("text/html")
-    expect refusal.contains("The last day is before the first.")
-    expect refusal.body.contains(`<a href="/">`)
+    admin = log_in("admin")
+    backwards = "/exports/hourly.csv?from=2026-10-26&to=2026-10-25"
+    page = admin.with_header("accept", "text/html").get(backwards)
+    expect page.status() == 400 and page.contains("The last day is before the first.")
+    expect page.header("content-type").starts_with("text/html")
+    expect page.body.contains(`<a href="/">`)
+    expect admin.get(backwards).body
+      == `{"error":"bad_request","message":"to: is before from","field":"to"}`
+    signed_out = anonymous().with_header("accept", "text/html").get(backwards)
+    expect signed_out.status() == 303 and signed_out.header("location") == "/sign-in"
   })
 }
 

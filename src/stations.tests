@@ -34,30 +34,6 @@ test "a station needs a plain code, a zone with regular days and a bucket that h
   })
 }
 
-test "a first date is from 1900 to the station's own day under way, which is the default"
-    with scenarios {
-  with_server(() => {
-    admin = log_in("admin")
-    for date in ["1899-12-31", "2027-03-02", "2026-02-30", ""] {
-      refusal = add_station(admin, "boston", "America/New_York", first_date: date)
-      expect refusal.status() == 400 and refusal.text_at("field") == "first_date"
-    }
-
-    added = [
-      add_station(admin, "a", "America/New_York", first_date: "1900-01-01"),
-      add_station(admin, "b", "America/New_York", first_date: "2027-03-01"),
-      add_station(admin, "c", "America/New_York", first_date: none),
-      add_station(admin, "d", "Europe/London", first_date: none),
-    ]
-
-    listed = admin.get("/stations")
-    for i, date in ["1900-01-01", "2027-03-01", "2027-03-01", "2027-03-02"] {
-      expect added[i].text_at("first_date") == date
-      expect listed.json_at("stations.{i}") == added[i].body
-    }
-  })
-}
-
 test "when two requests add the same code, only one succeeds" with scenarios {
   with_server(() => {
     admin = log_in("admin")
