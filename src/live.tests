@@ -31,6 +31,34 @@ test "the page shows each station's hours and days, with the wettest first" with
   })
 }
 
+// The values of an attribute, in the order that the page has them.
+fn attributes_in(html: Str, name: Str) -> List<Text> {
+  html.split_text(" {name}=\"").list()[1..].map(rest => copy rest.cut('"').0)
+}
+
+// The only station's `viewBox`, and then each bar's `x`, `y` and `height`.
+fn chart_on(page: Str) -> List<Text> {
+  (x, y, height) =
+    (attributes_in(page, "x"), attributes_in(page, "y"), attributes_in(page, "height"))
+  attributes_in(page, "viewBox") + List.filled_by(x.size, i => "{x[i]}, {y[i]}, {height[i]}")
+}
+
+test "a chart has a bar for each wet hour, and is as tall as 10 mm or its wettest hour"
+    with scenarios {
+  with_server(() => {
+    set_clock("2027-01-07T09:30:00Z")
+    admin = log_in("admin")
+    tokyo = set_up_station(admin, "tokyo", "Asia/Tokyo", 5, "2017-01-01")
+    _ = post_tips(tokyo, ["2027-01-07T09:10:00+09:00"])
+    expect chart_on(admin.get("/").body) == ["0 0 96 100", "0, 95, 5"]
+    _ = post_tips(
+      tokyo,
+      List.filled_by(24, minute => "2027-01-07T11:{minute.zero_pad(2)}:00+09:00"),
+    )
+    expect chart_on(admin.get("/").body) == ["0 0 96 120", "0, 115, 5", "8, 0, 120"]
+  })
+}
+
 test "a day or an hour before the record has a dash, and isn't shown as dry" with scenarios {
   with_server(() => {
     admin = log_in("admin")

@@ -180,6 +180,21 @@ test "a fixed clock stays on its offset through the station's summer time" with 
   })
 }
 
+test "a file that's sent again with another clock gives other tips" with scenarios {
+  with_server(() => {
+    set_clock("2027-01-07T09:30:00Z")
+    admin = log_in("admin")
+    kew = set_up_station(admin, "kew", "Europe/London", 2, "2026-06-01")
+    for clock in ["Z", "local"] {
+      expect counts(upload_by(kew, clock, "2026-07-20 08:30:00\n")) == (1, 0)
+    }
+
+    for date in ["2026-07-20", "2026-07-21"] {
+      expect day_ending(admin, "kew", date) == "24,1,2,true,partial,0"
+    }
+  })
+}
+
 test "a clock reads an upload's period too" with scenarios {
   with_server(() => {
     admin = log_in("admin")

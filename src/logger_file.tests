@@ -1,7 +1,7 @@
 import server/scenarios
 import ./network {
-  day_ending, log_in, post_tips, refusal_in, set_up_station, upload_by, upload_files, whole_day,
-  with_server,
+  day_ending, log_in, post_tips, refusal_in, set_clock, set_up_station, upload_by, upload_files,
+  whole_day, with_server,
 }
 
 fn seconds_in(file: Str) -> List<Int> { read_tips(file, none).map(moment => moment.seconds()) }
@@ -434,5 +434,26 @@ test "a file with counts is only saved if each of them is 1" with scenarios {
     ones = "timestamp,tips,record\n{ten},1,41\n{eleven},1,42\n"
     expect upload_files(kew, [ones], date).int_at("added") == 2
     expect day_ending(admin, "kew", "2026-07-21") == "24,2,4,true,complete,24"
+  })
+}
+
+test "a file with two faults is refused for the one that's checked first" with scenarios {
+  with_server(() => {
+    set_clock("2027-01-07T09:30:00Z")
+    admin = log_in("admin")
+    kew = set_up_station(admin, "kew", "Europe/London", 2, "2026-06-01")
+    comma_and_count = "timestamp,tips\n2026-09-01 10:00:00,7,1\n"
+    count_and_cut = "timestamp,tips\n2026-09-01 10:00:00"
+    joined_and_cut = "2026-09-01T10:00:00Z,3.1\n"
+      + "2026-09-01T10:01:00Z,3.2026-09-01T10:02:00Z,3.1\n2026-09-01T10:03:00+01"
+    for (reply, reason) in [
+      (upload_by(kew, "local", comma_and_count), "the comma after the time"),
+      (upload_files(kew, [comma_and_count]), "must start with a time and its offset"),
+      (upload_by(kew, "local", count_and_cut), "each row must be one tip"),
+      (upload_files(kew, [joined_and_cut]), "two rows have run together"),
+    ] {
+      expect refusal_in(reply) == "400 bad_file at line 2"
+      expect reply.text_at("message").starts_with("line 2: {reason}")
+    }
   })
 }

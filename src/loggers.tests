@@ -2,8 +2,8 @@ import tasks
 import time
 import server/scenarios { Reply, TestClient, anonymous, power_loss, start }
 import ./network {
-  log_in, logger_for, move_first_date, post_or_upload, post_tips, set_up_station, tenths_on,
-  upload_files, with_server,
+  clock_field, counts, day_ending, log_in, logger_for, move_first_date, post_or_upload, post_tips,
+  refusal_in, set_clock, set_up_station, tenths_on, upload_files, whole_day, with_server,
 }
 import ./times { at }
 
@@ -49,6 +49,30 @@ test "a tip counts once, however it's written and whichever key sends it" with s
     expect post_tips(set_up_station(admin, "kew-2", bucket: 5), [noon]).int_at("added") == 1
     expect tenths_on(admin, "kew", "2027-02-02") == 4
       and tenths_on(admin, "kew-2", "2027-02-02") == 5
+  })
+}
+
+test "a tip counts twice if its post and its file differ in precision" with scenarios {
+  with_server(() => {
+    set_clock("2027-01-07T09:30:00Z")
+    admin = log_in("admin")
+    kew = set_up_station(admin, "kew", "Europe/London", 2, "2026-06-01")
+    expect counts(post_tips(kew, ["2026-07-22T10:00:00.250Z"])) == (1, 0)
+    expect counts(upload_files(kew, ["2026-07-22T10:00:00Z\n"], whole_day("2026-07-23"))) == (1, 0)
+    expect day_ending(admin, "kew", "2026-07-23") == "24,2,4,true,complete,24"
+  })
+}
+
+test "a leap second is the same tip as the second after it, and is in that one's day"
+    with scenarios {
+  with_server(() => {
+    set_clock("2027-01-07T09:30:00Z")
+    admin = log_in("admin")
+    tokyo = set_up_station(admin, "tokyo", "Asia/Tokyo", 5, "2017-01-01")
+    expect counts(post_tips(tokyo, ["2017-01-01T08:59:60+09:00"])) == (1, 0)
+    expect counts(post_tips(tokyo, ["2017-01-01T09:00:00+09:00"])) == (0, 1)
+    expect day_ending(admin, "tokyo", "2017-01-01") == "24,0,0,true,missing,0"
+    expect day_ending(admin, "tokyo", "2017-01-02") == "24,1,5,true,partial,0"
   })
 }
 
@@ -149,6 +173,37 @@ test "an upload is one file, which may be empty, and a bad one saves nothing" wi
     expect upload_files(logger, [good.repeat(20_001)]).status() == 413
     expect upload_files(admin, [good]).status() == 401
     expect tenths_on(admin, "kew", "2027-02-02") == 0
+  })
+}
+
+test "a date or a clock in an upload's URL is ignored" with scenarios {
+  with_server(() => {
+    set_clock("2027-01-07T09:30:00Z")
+    admin = log_in("admin")
+    kew = set_up_station(admin, "kew", "Europe/London", 2, "2026-06-01")
+    dated = upload_files(kew, ["2026-08-10T10:00:00Z\n"], path: "/uploads?date=2026-08-11")
+    expect counts(dated) == (1, 0)
+    expect day_ending(admin, "kew", "2026-08-11") == "24,1,2,true,partial,0"
+
+    clocked = upload_files(kew, ["2026-08-10 10:00:00\n"], path: "/uploads?clock=local")
+    expect refusal_in(clocked) == "400 bad_file at line 1"
+    expect clocked.text_at("message").contains("clock")
+  })
+}
+
+test "an upload is refused for its clock, then its date, then its file, and then its period"
+    with scenarios {
+  with_server(() => {
+    set_clock("2027-01-07T09:30:00Z")
+    admin = log_in("admin")
+    kew = set_up_station(admin, "kew", "Europe/London", 2, "2026-06-01")
+    for (fields, expected) in [
+      (clock_field("BST") + whole_day("x"), "400 bad_request for clock"),
+      (whole_day("x"), "400 bad_request for date"),
+      (whole_day("2030-01-01"), "400 bad_file at line 1"),
+    ] {
+      expect refusal_in(upload_files(kew, ["noon\n"], fields)) == expected
+    }
   })
 }
 

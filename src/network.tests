@@ -102,12 +102,16 @@ pub fn clock_field(clock: Str) -> List<(Text, Text)> { [("clock", clock)] }
 // Returns a file with these rows, each of which has its line end.
 pub fn file_of(rows: [Text]) -> Text { rows.map(row => "{row}\n").join("") }
 
-pub fn upload_files(logger: TestClient, files: [Str], fields: [(Text, Text)] = []) -> Reply {
+pub fn upload_files(
+  logger: TestClient,
+  files: [Str],
+  fields: [(Text, Text)] = [],
+  path: Str = "/uploads",
+) -> Reply {
   var parts = files.map(file => multipart.Part.file("file", "tips.csv", "text/csv", file))
   for (name, value) in fields { parts.push(:field(name, value)) }
   form = multipart.encode(parts) catch _ { panic("these parts can be encoded") }
-  logger.with_header("content-type", form.content_type)
-    .call_with_bytes("POST", "/uploads", form.body)
+  logger.with_header("content-type", form.content_type).call_with_bytes("POST", path, form.body)
 }
 
 // Uploads one file with this `clock`, and any fields that give a period.

@@ -1,5 +1,7 @@
 import server/scenarios { anonymous, move_clock }
-import ./network { add_station, log_in, post_tips, set_up_station, with_server }
+import ./network {
+  add_station, log_in, post_tips, refusal_in, set_clock, set_up_station, with_server,
+}
 import ./station { Station }
 import ./times { at }
 
@@ -80,6 +82,28 @@ test "an export that can't be made is refused, and never cut short" with scenari
     expect admin.get("{hourly}?from=1990-01-01&to=2026-01-01").text_at("error") == "too_many_rows"
     expect admin.get("{hourly}?from=2011-12-01&to=2012-01-01").text_at("field")
       == "apia/days/2011-12-30"
+  })
+}
+
+test "one station's irregular day refuses the network's sheet, but not one that leaves it out"
+    with scenarios {
+  with_server(() => {
+    set_clock("2027-01-07T09:30:00Z")
+    admin = log_in("admin")
+    _ = set_up_station(admin, "kew", "Europe/London", 2, "2026-06-01")
+    _ = set_up_station(admin, "caracas", "America/Caracas", first_date: "2016-04-01")
+    three_days = "/exports/daily.csv?from=2016-04-30&to=2016-05-02"
+    expect refusal_in(admin.get(three_days)) == "422 irregular_day for caracas/days/2016-05-01"
+    just_kew = admin.get("{three_days}&station=kew")
+    expect just_kew.status() == 200 and just_kew.body.lines() == [header]
+
+    sheet = admin.get("/exports/daily.csv?from=2016-05-02&to=2016-05-02")
+    expect sheet.header("content-disposition")
+      .contains(`"network-daily-2016-05-02-to-2016-05-02.csv"`)
+    expect sheet.body.lines() == [
+      header,
+      "caracas,2016-05-02,2016-05-01T09:00:00-04:00,2016-05-02T09:00:00-04:00,24,0,0,true,missing,0",
+    ]
   })
 }
 
