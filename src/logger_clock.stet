@@ -3,6 +3,7 @@ import error
 import time
 import zone as zones { LocalTime, Zone }
 import ./days
+import ./timestamps
 
 // How far a clock is ahead of UTC.
 pub type Offset = Duration where -24h < it < 24h
@@ -41,20 +42,19 @@ pub fn read(text: Str, clock: LoggerClock?) -> Moment {
   claim if clock is none and time.parse(text) is none { fails }
 
   // Apart from a leap second, any other is only read as the one moment when the clock showed it.
-  claim if succeeds and time.parse(text) is none and text.slice(17, 19) != "60" {
+  claim if succeeds and time.parse(text) is none and not timestamps.shows_second_60(text) {
     clock is some(known) and shown_in(text) is some(shown) and known.only_shows(shown, result)
   }
 
   if time.parse(text) is some(moment) { return moment }
-  if text.slice(17, 19) != "60" { return read_by_clock(text, clock) }
+  if not timestamps.is_leap_second(text) { return read_by_clock(text, clock) }
 
   // Whether there can be a leap second depends on the time in UTC, so find the second before it.
-  before = read_by_clock(with_second(text, "59"), clock)
-  if time.parse(with_second(time.format(before), "60")) is none { fail Misreading.malformed }
+  before = read_by_clock(timestamps.with_second(text, "59"), clock)
+  in_utc = timestamps.with_second(time.format(before), "60")
+  if time.parse(in_utc) is none { fail Misreading.malformed }
   before + 1s
 }
-
-fn with_second(timestamp: Str, second: Str) -> Text { "{timestamp[..17]}{second}{timestamp[19..]}" }
 
 // Reads a timestamp that has no offset, as if it were in UTC.
 fn shown_in(text: Str) -> Moment? { time.parse("{text}Z") }

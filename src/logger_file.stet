@@ -2,8 +2,8 @@
 // column. The first row may be a header, whose first column is called "timestamp".
 import csv
 import error
-import time { Date, TimeOfDay }
 import ./logger_clock { LoggerClock }
+import ./timestamps
 
 // A file with any other row is refused whole, since skipping the row could lose rain unnoticed. So
 // is one that seems to have a tip in another column, or whose timestamps may not be whole.
@@ -14,12 +14,12 @@ pub fn read_tips(content: [u8], clock: LoggerClock?) -> List<Moment> {
   while (rows.next() catch e { fail bad_line(e.line, e.kind.message()) }) {
     may_be_header = replace(edit is_first, false)
     if rows.row.all(cell => cell.is_blank()) { continue }
-    if rows.row.any(cell => count_times(cell.cut('\n').1 else "") > 0) {
+    if rows.row.any(cell => timestamps.count_in(cell.cut('\n').1 else "") > 0) {
       fail bad_line(rows.line, "a quoted cell runs on into a line that has a time")
     }
 
     first_cell = rows.row[0].trim()
-    times = rows.row.sum(cell => count_times(cell))
+    times = rows.row.sum(cell => timestamps.count_in(cell))
     if may_be_header and first_cell.equals_no_case_ascii("timestamp") {
       if times > 0 { fail joined_rows(rows.line) }
       header = Header.of(rows.row)
@@ -78,24 +78,20 @@ fn Header.is_one_tip(self, row: [Text]) -> Bool {
 
 data Shape { line: Int, timestamp: Text, columns: Int, times: Int }
 
-const whole_seconds = "2026-10-25T01:30:00".size
-const in_fraction = ascii_set(".0123456789")
 const digits = ascii_set("0123456789")
 
 // Digits with a point of their own, as in 3.1, can't be a fraction of a second.
 fn may_have_decimal_comma(timestamp: Str, next_cell: Str?) -> Bool {
   next = next_cell else return false
   run = next.bytes.skip(0, digits)
-  timestamp.size == whole_seconds and run > 0 and not next[run..].starts_with(".")
+  timestamps.ends_at_second(timestamp) and run > 0 and not next[run..].starts_with(".")
 }
 
 // A timestamp that has lost its offset, its offset's minutes or some of its fraction still looks
 // whole. Only what follows it shows that it is.
 fn may_be_cut_off(file: Str, last_row: Shape) -> Bool {
   timestamp = last_row.timestamp
-  offset = timestamp[timestamp.bytes.skip(whole_seconds, in_fraction)..]
-  could_go_on = offset.is_empty() or offset.size == "+09".size
-  could_go_on and last_row.columns == 1 and file.ends_with(timestamp)
+  timestamps.could_go_on(timestamp) and last_row.columns == 1 and file.ends_with(timestamp)
 }
 
 // A logger that loses power partway through a row writes its next on the same line. A whole row may
@@ -104,17 +100,6 @@ fn find_joined_rows(shapes: [Shape]) -> Int? {
   fewest_columns = try shapes.map(shape => shape.columns).min()
   fewest_times = try shapes.map(shape => shape.times).min()
   shapes.first_where(shape => shape.columns > fewest_columns and shape.times > fewest_times)?.line
-}
-
-// How often something like 2026-10-25T01:30 is in a cell, whatever is on either side of it.
-fn count_times(cell: [u8]) -> Int {
-  var count = 0
-  for at in 0..cell.size - 15 {
-    text = cell[at..at + 16]
-    if Date.parse(text[..10]) is not none and TimeOfDay.parse(text[11..]) is not none { count += 1 }
-  }
-
-  count
 }
 
 fn joined_rows(line: Int) -> error.Error { bad_line(line, "two rows have run together") }

@@ -1,3 +1,4 @@
+import time
 import server/scenarios
 import ./network {
   day_ending, log_in, post_tips, refusal_in, set_clock, set_up_station, upload_by, upload_files,
