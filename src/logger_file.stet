@@ -5,93 +5,122 @@ import error
 import ./logger_clock { LoggerClock }
 import ./timestamps
 
-// A file with any other row is refused whole, since skipping the row could lose rain unnoticed. So
-// is one that seems to have a tip in another column, or whose timestamps may not be whole.
+// A file with any fault is refused whole, since skipping a row could lose rain unnoticed, and a
+// false tip would stay for good. If it has several, the first of these is the one that's named:
+// 1. It isn't UTF-8.
+// 2. A row has a fault of its own. The earliest such row is named.
+// 3. Two rows have run together, which only shows beside the others.
+// 4. It may be cut off.
 pub fn read_tips(content: [u8], clock: LoggerClock?) -> List<Moment> {
   text = content.utf8() else fail error.bad_request("the file isn't UTF-8 text", code: "bad_file")
-  var rows = csv.reader(text, ','), moments = List<Moment>(), is_first = true
-  var header = Header {}, shapes = List<Shape>()
-  while (rows.next() catch e { fail bad_line(e.line, e.kind.message()) }) {
-    may_be_header = replace(edit is_first, false)
-    if rows.row.all(cell => cell.is_blank()) { continue }
-    if rows.row.any(cell => timestamps.count_in(cell.cut('\n').1 else "") > 0) {
-      fail bad_line(rows.line, "a quoted cell runs on into a line that has a time")
-    }
-
-    first_cell = rows.row[0].trim()
-    times = rows.row.sum(cell => timestamps.count_in(cell))
-    if may_be_header and first_cell.equals_no_case_ascii("timestamp") {
-      if times > 0 { fail joined_rows(rows.line) }
-      header = Header.of(rows.row)
-      continue
-    }
-
-    moment = logger_clock.read(first_cell, clock) catch e {
-      fail bad_line(rows.line, "must start with {e.wanted(clock)}")
-    }
-
-    if rows.row.size > header.columns and may_have_decimal_comma(first_cell, rows.row.get(1)) {
-      fail bad_line(
-        rows.line,
-        "the comma after the time may start a fraction or a column, so write a fraction with a point, or give the file a header that names every column",
-      )
-    }
-
-    if not header.is_one_tip(rows.row) {
-      fail bad_line(
-        rows.line,
-        "each row must be one tip, with 1 under tips or count, and a running count needs another heading",
-      )
-    }
-
-    moments.push(moment)
-    shapes.push(Shape { line: rows.line, timestamp: first_cell, columns: rows.row.size, times })
-  }
-
+  Contents { tips, shapes, cut_off_line } = take read_rows(text, clock)
   if find_joined_rows(shapes) is some(line) { fail joined_rows(line) }
-  if shapes.last() is some(last) and may_be_cut_off(text, last) {
-    fail bad_line(
-      last.line,
-      "the file may be cut off here, so send all of it, with a line end after its last row",
-    )
+  if cut_off_line is some(line) { fail cut_off(line) }
+  tips
+}
+
+// A file's tips, and what the checks of the whole file need to know about their rows.
+data Contents { tips: List<Moment> = [], shapes: List<Shape> = [], cut_off_line: Int? = none }
+
+// `line` is the one on which the row starts.
+data Row { line: Int, cells: [Text] }
+
+fn Row.first_cell(self) -> Str { @cells[0].trim() }
+
+fn Row.count_times(self) -> Int { @cells.sum(cell => timestamps.count_in(cell)) }
+
+// Fails at the first row that has a fault of its own.
+fn read_rows(file: Str, clock: LoggerClock?) -> Contents {
+  var reader = csv.reader(file, ','), is_first = true, header = Header {}, contents = Contents {}
+  while (reader.next() catch e { fail bad_line(e.line, e.kind.message()) }) {
+    row = Row { line: reader.line, cells: reader.row }
+    may_be_header = replace(edit is_first, false)
+    if row.cells.all(cell => cell.is_blank()) { continue }
+    if has_stray_quote(row) { fail stray_quote(row.line) }
+
+    if may_be_header and row.first_cell().equals_no_case_ascii("timestamp") {
+      header = header_in(row)
+    } else {
+      contents.tips.push(tip_in(row, header, clock))
+      contents.shapes.push(Shape.of(row))
+
+      // Each row replaces this, since only the last can be cut off.
+      contents.cut_off_line = if may_be_cut_off(row, file) { row.line } else { none }
+    }
   }
 
-  moments
+  contents
 }
 
 // A file without a header has the default.
 data Header { columns: Int = 0, count_columns: List<Int> = [] }
 
-fn Header.of(headings: [Text]) -> Header {
+fn header_in(row: Row) -> Header {
+  if row.count_times() > 0 { fail joined_rows(row.line) }
+
   var count_columns = List<Int>()
-  for column, heading in headings {
+  for column, heading in row.cells {
     if heading.trim().lower_ascii() is "tips" | "count" { count_columns.push(column) }
   }
 
-  Header { columns: headings.size, count_columns }
+  Header { columns: row.cells.size, count_columns }
 }
 
-// Any other count can't be saved, since it doesn't say when each tip fell.
-fn Header.is_one_tip(self, row: [Text]) -> Bool {
-  @count_columns.all(column => row.get(column) is some(cell) and cell.trim() == "1")
+fn tip_in(row: Row, header: Header, clock: LoggerClock?) -> Moment {
+  tip = logger_clock.read(row.first_cell(), clock) catch e {
+    fail bad_line(row.line, "must start with {e.wanted(clock)}")
+  }
+
+  if may_have_decimal_comma(row, header) { fail decimal_comma(row.line) }
+  if not is_one_tip(row, header) { fail not_one_tip(row.line) }
+  tip
 }
 
-data Shape { line: Int, timestamp: Text, columns: Int, times: Int }
+// Each rule below is followed by its refusal.
+
+// A stray quote takes the rows after it into its own cell.
+fn has_stray_quote(row: Row) -> Bool {
+  row.cells.any(cell => timestamps.count_in(cell.cut('\n').1 else "") > 0)
+}
+
+fn stray_quote(line: Int) -> error.Error {
+  bad_line(line, "a quoted cell runs on into a line that has a time")
+}
 
 const digits = ascii_set("0123456789")
 
-// Digits with a point of their own, as in 3.1, can't be a fraction of a second.
-fn may_have_decimal_comma(timestamp: Str, next_cell: Str?) -> Bool {
-  next = next_cell else return false
+// In 10:30:00,250 the 250 could be a fraction of a second, unless the header has a column for it.
+// Digits with a point of their own, as in 3.1, can't be one.
+fn may_have_decimal_comma(row: Row, header: Header) -> Bool {
+  if row.cells.size <= header.columns { return false }
+  next = row.cells.get(1) else return false
   run = next.bytes.skip(0, digits)
-  timestamps.ends_at_second(timestamp) and run > 0 and not next[run..].starts_with(".")
+  timestamps.ends_at_second(row.first_cell()) and run > 0 and not next[run..].starts_with(".")
 }
 
-// A timestamp that has lost its offset, its offset's minutes or some of its fraction still looks
-// whole. Only what follows it shows that it is.
-fn may_be_cut_off(file: Str, last_row: Shape) -> Bool {
-  timestamp = last_row.timestamp
-  timestamps.could_go_on(timestamp) and last_row.columns == 1 and file.ends_with(timestamp)
+fn decimal_comma(line: Int) -> error.Error {
+  bad_line(
+    line,
+    "the comma after the time may start a fraction or a column, so write a fraction with a point, or give the file a header that names every column",
+  )
+}
+
+// Any other count can't be saved, since it doesn't say when each tip fell.
+fn is_one_tip(row: Row, header: Header) -> Bool {
+  header.count_columns.all(column => row.cells.get(column) is some(cell) and cell.trim() == "1")
+}
+
+fn not_one_tip(line: Int) -> error.Error {
+  bad_line(
+    line,
+    "each row must be one tip, with 1 under tips or count, and a running count needs another heading",
+  )
+}
+
+data Shape { line: Int, columns: Int, times: Int }
+
+fn Shape.of(row: Row) -> Shape {
+  Shape { line: row.line, columns: row.cells.size, times: row.count_times() }
 }
 
 // A logger that loses power partway through a row writes its next on the same line. A whole row may
@@ -103,6 +132,20 @@ fn find_joined_rows(shapes: [Shape]) -> Int? {
 }
 
 fn joined_rows(line: Int) -> error.Error { bad_line(line, "two rows have run together") }
+
+// A timestamp that has lost its offset, its offset's minutes or some of its fraction still looks
+// whole. Only what follows it shows that it is.
+fn may_be_cut_off(row: Row, file: Str) -> Bool {
+  timestamp = row.first_cell()
+  row.cells.size == 1 and file.ends_with(timestamp) and timestamps.could_go_on(timestamp)
+}
+
+fn cut_off(line: Int) -> error.Error {
+  bad_line(
+    line,
+    "the file may be cut off here, so send all of it, with a line end after its last row",
+  )
+}
 
 fn bad_line(line: Int, reason: error.Sentence) -> error.Error {
   error.bad_request("line {line}: {reason}", code: "bad_file")
