@@ -87,6 +87,18 @@ pub fn ending_on(zone: Zone, date: Date) -> Day? {
   Day { date, start, end, hour_count }
 }
 
+// The same for a request about the station with this code. Fails with 422 if there's no such day.
+pub fn regular_day(code: Str, zone: Zone, date: Date) -> Day {
+  ending_on(zone, date) else {
+    refusal = error.new(422, "doesn't last 23, 24 or 25 hours", code: "irregular_day")
+    fail error.with_sentence(
+      error.with_field(refusal, "{code}/days/{date}"),
+      `The day {date} at {station} doesn't last 23, 24 or 25 hours, so choose dates that leave it out.`,
+      [("date", "{date}"), ("station", code)],
+    )
+  }
+}
+
 // A regular day is never refused.
 pub proof fn regular_day_exists(
   zone: Zone,

@@ -6,6 +6,7 @@ import ./state { State }
 import ./station { Station }
 import ./tips
 import ./totals { DayTotals }
+import ./saved_totals
 
 const earliest = Date { year: 1900, month: 1, day: 1 }
 
@@ -40,7 +41,8 @@ pub fn move(edit state: State, code: Str, date: Date, now: Moment) -> Station {
   // No tip is lost, and the right totals for each day and hour are what they were.
   claim identical(state.tips, (old state).tips)
   claim every owner: Text, rain: DayTotals {
-    tips.is_saved_day(state, owner, rain) == tips.is_saved_day(old state, owner, rain)
+    saved_totals.is_saved_day(state, owner, rain)
+      == saved_totals.is_saved_day(old state, owner, rain)
   }
 
   moved = starting_on(state.station(code), date, now)

@@ -45,7 +45,7 @@ pub fn checked(
     :pair(pair) => pair
     :day(date) => {
       if date < first_date { fail before_record(first_date) }
-      day = tips.regular_day(code, zone, date)
+      day = days.regular_day(code, zone, date)
       Period { from: day.start, to: day.end }
     }
   }

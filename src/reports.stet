@@ -13,6 +13,8 @@ import ./state { State, database }
 import ./station { Code }
 import ./tips
 import ./totals { Total }
+import ./days
+import ./saved_totals
 
 pub fn add_routes(edit router: http.Router<Text>) {
   router.read("GET /stations/:code/days/:date", show_day)
@@ -60,7 +62,8 @@ fn show_day(_: SignedIn<Text>, request: Request, code: Code, date: Date) -> DayR
     }
 
     zone = found.zone()
-    rain = tips.totals_for(state, code, found.bucket, tips.regular_day(code, zone, date), now)
+    rain =
+      saved_totals.totals_for(state, code, found.bucket, days.regular_day(code, zone, date), now)
     totals = [rain.whole] + rain.hours
     qualities = coverage.qualities(state, code, totals, now)
     figures = List.filled_by(totals.size, i => figure_of(zone, totals[i], qualities[i], now))

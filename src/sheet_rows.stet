@@ -6,6 +6,7 @@ import ./state { State }
 import ./station { Code, Station }
 import ./tips
 import ./totals { DayTotals, Total }
+import ./saved_totals
 
 part proofs/sheet_rows
 
@@ -120,8 +121,8 @@ fn rows_of(state: State, kind: Sheet, span: Span, now: Moment) -> List<Row> {
   for done, date in span.first.through(span.last) {
     invariant are_right_rows(state, kind, span.code, rows, first, first + done - 1)
 
-    day = tips.regular_day(span.code, zone, date)
-    rain = tips.totals_for(state, span.code, span.station.bucket, day, now)
+    day = days.regular_day(span.code, zone, date)
+    rain = saved_totals.totals_for(state, span.code, span.station.bucket, day, now)
     more = rows_of_day(kind, rain)
     proof one_day_is_right(state, kind, span.code, rain, more)
     proof next_day_joins(state, kind, span.code, rows, more, first, first + done)
@@ -144,7 +145,7 @@ fn rows_of_day(kind: Sheet, rain: DayTotals) -> List<Row> {
 spec fn is_right_row(state: State, kind: Sheet, code: Str, row: Row) -> Bool {
   Total { start, end, .. } = row.total
   state.day_of(code, row.date) is some(day)
-    and tips.is_saved_rain(state, code, row.total)
+    and saved_totals.is_saved_rain(state, code, row.total)
     and match kind {
       :daily => start == day.start and end == day.end
       :hourly => end - start == 1h and day.start <= start and end <= day.end

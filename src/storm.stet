@@ -7,6 +7,7 @@ import ./state { State }
 import ./station { Station }
 import ./tips
 import ./totals { DayTotals, Total }
+import ./saved_totals
 
 // A day is none if it's before the record, or doesn't last 23, 24 or 25 hours.
 data Reading {
@@ -26,8 +27,11 @@ spec fn is_recorded(state: State, code: Str, moment: Moment, now: Moment) -> Boo
 
 fn reading_of(state: State, code: Str, station: Station, now: Moment) -> Reading {
   proved require state.station_row(code) == station
-  claim if result.today is some(rain) { tips.is_saved_day(state, code, rain) and rain.day.has(now) }
-  claim if result.yesterday is some(rain) { tips.is_saved_day(state, code, rain) }
+  claim if result.today is some(rain) {
+    saved_totals.is_saved_day(state, code, rain) and rain.day.has(now)
+  }
+
+  claim if result.yesterday is some(rain) { saved_totals.is_saved_day(state, code, rain) }
 
   // A day in the station's record is never left out, and the day before is the one just before.
   claim if is_recorded(state, code, now, now) { result.today is not none }
@@ -46,8 +50,8 @@ fn reading_of(state: State, code: Str, station: Station, now: Moment) -> Reading
   Reading {
     code,
     station,
-    today: today.map(day => tips.totals_for(state, code, station.bucket, day, now)),
-    yesterday: yesterday.map(day => tips.totals_for(state, code, station.bucket, day, now)),
+    today: today.map(day => saved_totals.totals_for(state, code, station.bucket, day, now)),
+    yesterday: yesterday.map(day => saved_totals.totals_for(state, code, station.bucket, day, now)),
     last_tip: tips.last(state, code, zone, station.record_start()),
   }
 }

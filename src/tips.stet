@@ -1,11 +1,11 @@
-// Saves a station's tips, and reads them back as totals.
+// Saves a station's tips, and finds its first and its last. saved_totals.stet adds them up.
 import error
 import time { Date }
 import zone as zones { Zone }
 import ./days { Day }
 import ./state { State, Tip }
-import ./station { Bucket }
-import ./totals { DayTotals, Total }
+
+part proofs/tips
 
 // With the smallest bucket this is 2,000 mm, and the wettest day on record had 1,825. It's also the
 // limit for one request, so that any day's file fits.
@@ -18,6 +18,11 @@ pub const max_clock_lead = 15m
 
 pub spec fn has_tip(state: State, code: Str, moment: Moment) -> Bool {
   state.tips.row((code, moment)) is not none
+}
+
+// How many of the saved tips are this station's, from `start` until just before `end`.
+pub spec fn saved_count(state: State, code: Str, start: Moment, end: Moment) -> Int {
+  state.tips.entries().count(row => row.0.0 == code and start <= row.0.1 < end)
 }
 
 spec fn is_good(state: State, code: Str, moment: Moment, now: Moment) -> Bool {
@@ -132,16 +137,7 @@ fn count_on(state: State, code: Str, day: Day) -> Int {
   claim result <= saved_count(state, code, day.start, day.end)
 
   walk = state.tips.all().from((code, day.start)).before((code, day.end))
-  proof {
-    listed = walk.rows_left().keys()
-    keys = state.tips.entries()
-      .filter(row => row.0.0 == code and day.start <= row.0.1 < day.end)
-      .map(row => row.0)
-    pigeonhole(listed, key => key, keys)
-    prove listed.size <= saved_count(state, code, day.start, day.end)
-    prove listed.size == walk.rows_left().size()
-  }
-
+  proof keys_are_counted(state, code, day, walk.rows_left().keys())
   walk.count()
 }
 
@@ -169,97 +165,4 @@ pub fn first(state: State, code: Str) -> Moment? {
 pub fn last(state: State, code: Str, zone: Zone, first_date: Date) -> Moment? {
   (_, tip) = try state.tips.all().under(code).reversed().limit(1).keys().first()
   if (try days.date_at(zone, tip)) < first_date { none } else { tip }
-}
-
-// Fails with 422 if the station has no such day.
-pub fn regular_day(code: Str, zone: Zone, date: Date) -> Day {
-  days.ending_on(zone, date) else {
-    refusal = error.new(422, "doesn't last 23, 24 or 25 hours", code: "irregular_day")
-    fail error.with_sentence(
-      error.with_field(refusal, "{code}/days/{date}"),
-      `The day {date} at {station} doesn't last 23, 24 or 25 hours, so choose dates that leave it out.`,
-      [("date", "{date}"), ("station", code)],
-    )
-  }
-}
-
-// How many of the saved tips are this station's, from `start` until just before `end`.
-pub spec fn saved_count(state: State, code: Str, start: Moment, end: Moment) -> Int {
-  state.tips.entries().count(row => row.0.0 == code and start <= row.0.1 < end)
-}
-
-// Whether `total` has just the station's saved tips in its period, and its own bucket for each.
-pub spec fn is_saved_rain(state: State, code: Str, total: Total) -> Bool {
-  state.station_row(code) is some(found)
-    and total.tips == saved_count(state, code, total.start, total.end)
-    and total.tenths_mm == total.tips * found.bucket
-}
-
-// Whether `rain` is the station's own observation day, with the right totals for it and its hours.
-pub spec fn is_saved_day(state: State, code: Str, rain: DayTotals) -> Bool {
-  state.day_of(code, rain.day.date) == rain.day
-    and rain.whole.start == rain.day.start
-    and rain.whole.end == rain.day.end
-    and is_saved_rain(state, code, rain.whole)
-    and rain.hours.size == rain.day.hour_count
-    and rain.hours.sum(total => total.tenths_mm) == rain.whole.tenths_mm
-    and every hour, total in rain.hours {
-      total.start == rain.day.start + 1h * hour
-        and total.end == rain.day.start + 1h * (hour + 1)
-        and is_saved_rain(state, code, total)
-    }
-}
-
-// Totals are worked out from the tips each time, so none can be stale. The caller passes the bucket
-// and the day, so that a sheet looks up its station only once.
-pub fn totals_for(state: State, code: Str, bucket: Bucket, day: Day, now: Moment) -> DayTotals {
-  proved require state.station_row(code)?.bucket == bucket and state.day_of(code, day.date) == day
-
-  // Every total comes from here, and one for a day outside the record would say that it was dry.
-  proved require state.has_in_record(code, day.date, now)
-  claim result.day == day and is_saved_day(state, code, result)
-
-  moments = saved_in(state, code, day)
-  rain = totals.add_up(day, moments, bucket)
-  proof counts_agree(state, code, day, moments, day.start, day.end)
-  prove every total in rain.hours { is_saved_rain(state, code, total) } by {
-    counts_agree(state, code, day, moments, total.start, total.end)
-  }
-
-  rain
-}
-
-// For any part of a day, counting what `saved_in` returns is the same as counting the table's rows.
-proof fn counts_agree(
-  state: State,
-  code: Str,
-  day: Day,
-  moments: [Moment],
-  start: Moment,
-  end: Moment,
-) {
-  require day.start <= start and end <= day.end
-  require every moment: Moment {
-    moments.has(moment) == (has_tip(state, code, moment) and day.start <= moment < day.end)
-  }
-
-  require every i in 1..moments.size { moments[i - 1] < moments[i] }
-  claim moments.count(tip => start <= tip < end) == saved_count(state, code, start, end)
-
-  rows = state.tips.entries().filter(row => row.0.0 == code and start <= row.0.1 < end)
-  listed = rows.map(row => row.0.1)
-  part = moments.filter(tip => start <= tip < end)
-  same_members_sorted(part, listed, (a, b) => a < b)
-}
-
-fn saved_in(state: State, code: Str, day: Day) -> List<Moment> {
-  // It has all of the station's tips in that day, no others, and none twice.
-  claim every moment: Moment {
-    result.has(moment) == (has_tip(state, code, moment) and day.start <= moment < day.end)
-  }
-
-  claim every i in 1..result.size { result[i - 1] < result[i] }
-
-  keys = state.tips.all().from((code, day.start)).before((code, day.end)).keys()
-  keys.map(((_, moment)) => moment)
 }

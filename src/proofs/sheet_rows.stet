@@ -1,6 +1,8 @@
 // The steps by which `rows_of` is proved, a day at a time.
 part of sheet_rows
 
+import ../saved_totals
+
 spec fn are_rows_of(kind: Sheet, rain: DayTotals, rows: [Row]) -> Bool {
   (every row in rows { row.date == rain.day.date }) and match kind {
     :daily => rows.size == 1 and rows[0].total == rain.whole
@@ -9,7 +11,7 @@ spec fn are_rows_of(kind: Sheet, rain: DayTotals, rows: [Row]) -> Bool {
 }
 
 proof fn one_day_is_right(state: State, kind: Sheet, code: Str, rain: DayTotals, rows: [Row]) {
-  require tips.is_saved_day(state, code, rain), are_rows_of(kind, rain, rows)
+  require saved_totals.is_saved_day(state, code, rain), are_rows_of(kind, rain, rows)
   claim are_right_rows(
     state,
     kind,
