@@ -54,9 +54,7 @@ pub fn checked(
     fail error.new(422, "the period ends in the future", code: "future_period")
   }
 
-  if days.date_at(zone, period.from) is some(date) and date < first_date {
-    fail before_record(first_date)
-  }
+  if station.is_before_record(period.from, zone) { fail before_record(first_date) }
 
   for moment in moments {
     if not period.has(moment) {
@@ -183,8 +181,7 @@ pub fn reported_to(state: State, code: Str, station: Station) -> Moment? {
   claim if state.has_stretches_apart() and result is some(end) { is_latest_end(state, code, end) }
 
   last = try state.stretches.get((code, try last_start(state, code)))
-  date = try days.date_at(station.zone(), last.to - 1us)
-  if date < station.record_start() { none } else { last.to }
+  if station.is_before_record(last.to - 1us, station.zone()) { none } else { last.to }
 }
 
 fn last_start(state: State, code: Str) -> Moment? {

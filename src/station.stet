@@ -45,3 +45,9 @@ pub fn Station.today(self, now: Moment) -> Date {
 pub fn Station.has_in_record(self, date: Date, now: Moment) -> Bool {
   @record_start() <= date <= @today(now)
 }
+
+// Whether `moment` is in a day before its first date. `zone` is its own, which the caller passes
+// since loading one is too slow to repeat for each tip.
+pub fn Station.is_before_record(self, moment: Moment, zone: Zone) -> Bool {
+  days.date_at(zone, moment) is some(date) and date < @record_start()
+}

@@ -52,7 +52,7 @@ fn reading_of(state: State, code: Str, station: Station, now: Moment) -> Reading
     station,
     today: today.map(day => saved_totals.totals_for(state, code, station.bucket, day, now)),
     yesterday: yesterday.map(day => saved_totals.totals_for(state, code, station.bucket, day, now)),
-    last_tip: tips.last(state, code, zone, station.record_start()),
+    last_tip: tips.last(state, code, station, zone),
   }
 }
 

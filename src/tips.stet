@@ -1,9 +1,9 @@
 // Saves a station's tips, and finds its first and its last. saved_totals.stet adds them up.
 import error
-import time { Date }
 import zone as zones { Zone }
 import ./days { Day }
 import ./state { State, Tip }
+import ./station { Station }
 
 part proofs/tips
 
@@ -73,7 +73,7 @@ pub fn record(
   }
 
   found = state.station(code)
-  touched = days_of(found.zone(), found.record_start(), moments, now)
+  touched = days_of(found, found.zone(), moments, now)
   added = add_new(edit state, code, moments)
   for day in touched {
     if count_on(state, code, day) > max_per_day {
@@ -93,9 +93,12 @@ pub fn record(
 
 // Returns the days that these tips are in. Fails if one is in the future, is before the record or
 // has no day.
-fn days_of(zone: Zone, first_date: Date, moments: [Moment], now: Moment) -> Set<Day> {
+fn days_of(station: Station, zone: Zone, moments: [Moment], now: Moment) -> Set<Day> {
   claim succeeds == every moment in moments {
-    moment <= now + 15m and days.containing(zone, moment) is some(day) and first_date <= day.date
+    moment <= now + 15m
+      and days.containing(zone, moment) is some(day)
+      and station.first_date is some(first_date)
+      and first_date <= day.date
   }
 
   claim if succeeds {
@@ -114,10 +117,10 @@ fn days_of(zone: Zone, first_date: Date, moments: [Moment], now: Moment) -> Set<
       fail error.new(422, "the tip at {moment} is in the future", code: "future_tip")
     }
 
-    if days.date_at(zone, moment) is some(date) and date < first_date {
+    if station.is_before_record(moment, zone) {
       fail error.new(
         422,
-        "the tip at {moment} is before the station's first date, {days.spelled(first_date)}",
+        "the tip at {moment} is before the station's first date, {days.spelled(station.record_start())}",
         code: "before_record",
       )
     }
@@ -162,7 +165,7 @@ pub fn first(state: State, code: Str) -> Moment? {
 }
 
 // Returns none if the station has no tips, or its first date has been moved past them all.
-pub fn last(state: State, code: Str, zone: Zone, first_date: Date) -> Moment? {
+pub fn last(state: State, code: Str, station: Station, zone: Zone) -> Moment? {
   (_, tip) = try state.tips.all().under(code).reversed().limit(1).keys().first()
-  if (try days.date_at(zone, tip)) < first_date { none } else { tip }
+  if station.is_before_record(tip, zone) { none } else { tip }
 }

@@ -1,4 +1,4 @@
-import ./station { Station }
+import time
 
 const kew = Station {
   name: "Kew",
