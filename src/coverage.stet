@@ -1,8 +1,9 @@
 // Which of a station's time is covered, and so whether a total is all the rain that fell.
 import json { Json }
 import ./outages
-import ./period { Period, Stretches }
-import ./periods
+import ./period { Period }
+import ./period_set { PeriodSet }
+import ./reported_time
 import ./state { State }
 import ./station { Station }
 import ./totals { Total }
@@ -55,7 +56,7 @@ pub proof fn complete_by_the_hour(state: State, code: Str, start: Moment, hours:
 }
 
 // A station's reported and faulty time, as far as it's been loaded.
-data Coverage { reported: Stretches, faulty: Stretches }
+data Coverage { reported: PeriodSet, faulty: PeriodSet }
 
 spec fn Coverage.has(self, moment: Moment) -> Bool {
   @reported.has(moment) and not @faulty.has(moment)
@@ -78,8 +79,8 @@ fn load(state: State, code: Str, window: Period) -> Coverage {
   }
 
   Coverage {
-    reported: Stretches.within(window, periods.meeting(state, code, window)),
-    faulty: Stretches.within(window, outages.periods_of(state, code)),
+    reported: PeriodSet.within(window, reported_time.meeting(state, code, window)),
+    faulty: PeriodSet.within(window, outages.periods_of(state, code)),
   }
 }
 
@@ -94,8 +95,8 @@ fn Coverage.has_all(self, period: Period) -> Bool {
 fn Coverage.has_any(self, period: Period) -> Bool {
   claim result == any moment: Moment { period.has(moment) and @has(moment) }
 
-  @reported.overlapping(period).any(stretch => {
-    stretch.overlap(period) is some(both) and not @faulty.has_all(both)
+  @reported.overlapping(period).any(piece => {
+    piece.overlap(period) is some(both) and not @faulty.has_all(both)
   })
 }
 
@@ -183,7 +184,7 @@ pub fn standing_of(state: State, code: Str, station: Station, now: Moment) -> St
 
   claim result.is_silent == not (result.reported_to is some(end) and now <= end + 30m)
   claim if state.has_stretches_apart() and result.reported_to is some(end) {
-    periods.is_latest_end(state, code, end)
+    reported_time.is_latest_end(state, code, end)
   }
 
   // Only a logger that isn't silent is trusted beyond its periods, and never during an outage.
@@ -202,7 +203,7 @@ pub fn standing_of(state: State, code: Str, station: Station, now: Moment) -> St
 
   instant = Period { from: now, to: now + 1us }
   var coverage = load(state, code, Period { from: now - page_reach, to: instant.to })
-  reported_to = periods.reported_to(state, code, station)
+  reported_to = reported_time.latest_end(state, code, station)
   var is_silent = true
   if reported_to is some(end) and now - end <= max_silence {
     is_silent = false

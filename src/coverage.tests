@@ -101,7 +101,7 @@ test "a logger is silent after more than 30 minutes, and an outage includes only
   kew = Station { name: "Kew", zone_name: "UTC", bucket: 1, added_at: Moment.epoch(), first_date }
   period = Period { from: Moment.epoch(), to: Moment.epoch() + 1h }
   var state = State {}
-  periods.record(edit state, "kew", period)
+  reported_time.save(edit state, "kew", period)
   state.outages.put(("kew", "1"), Outage { period, reason: "frozen", marked_by: "ann" })
   expect not standing_of(state, "kew", kew, period.to + 30m).is_silent
   expect standing_of(state, "kew", kew, period.to + 30m + 1us).is_silent

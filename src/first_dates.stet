@@ -2,11 +2,11 @@
 import error
 import time { Date }
 import ./days
+import ./saved_totals
 import ./state { State }
 import ./station { Station }
 import ./tips
 import ./totals { DayTotals }
-import ./saved_totals
 
 const earliest = Date { year: 1900, month: 1, day: 1 }
 

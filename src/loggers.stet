@@ -12,7 +12,7 @@ import server/verbs { Verbs }
 import ./logger_clock { LoggerClock }
 import ./logger_file
 import ./period { Period }
-import ./periods { Given }
+import ./reported_time { Given }
 import ./state { database }
 import ./tips
 
@@ -106,10 +106,14 @@ fn save(
     code = api_keys.team_of(tx.members, logger) else panic("a change checks its key first")
     if given is some(period) {
       found = state.station(code)
-      periods.record(edit state, code, periods.checked(code, found, period, moments, tx.now))
+      reported_time.save(
+        edit state,
+        code,
+        reported_time.checked_period(code, found, period, moments, tx.now),
+      )
     }
 
-    added = tips.record(edit state, code, moments, tx.now)
+    added = tips.save(edit state, code, moments, tx.now)
     http.json_of(200, Receipt { station: code, added, duplicates: moments.size - added })
   })
 }

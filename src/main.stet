@@ -2,8 +2,8 @@
 //
 // days.stet and totals.stet have the arithmetic, tips.stet joins them to the store,
 // first_dates.stet sets where a record starts, coverage.stet gives each total a status from
-// periods.stet and outages.stet, sheet_rows.stet lays out the exports, and state.stet has the data
-// and its rules. NOTES.md lists what must always hold.
+// reported_time.stet and outages.stet, sheet_rows.stet lays out the exports, and state.stet has the
+// data and its rules. NOTES.md lists what must always hold.
 
 import cores
 import settings

@@ -8,13 +8,13 @@ import server/http { Request, Response, SignedIn }
 import server/sheets
 import server/verbs { Verbs }
 import ./coverage { Quality, Status }
+import ./days
+import ./saved_totals
 import ./sheet_rows { Sheet }
 import ./state { State, database }
 import ./station { Code }
 import ./tips
 import ./totals { Total }
-import ./days
-import ./saved_totals
 
 pub fn add_routes(edit router: http.Router<Text>) {
   router.read("GET /stations/:code/days/:date", show_day)

@@ -151,7 +151,7 @@ test "both sheets agree with a plain count by the wall clock" (
       batch.map(tip => eve + 30m * tip.half_hours - if tip.is_just_before { 1us } else { 0s })
     known = sent.size
     sent.extend(moments)
-    expect tips.record(edit state, "gauge", moments, now) == sent.size - known
+    expect tips.save(edit state, "gauge", moments, now) == sent.size - known
   }
 
   wanted = Wanted { from: time.date(eve - 48h), to: time.date(eve + 72h), station: none }

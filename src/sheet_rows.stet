@@ -2,11 +2,11 @@
 import error
 import time { Date }
 import ./days { Day }
+import ./saved_totals
 import ./state { State }
 import ./station { Code, Station }
 import ./tips
 import ./totals { DayTotals, Total }
-import ./saved_totals
 
 part proofs/sheet_rows
 

@@ -9,7 +9,7 @@ import server/verbs { Verbs }
 import ./days
 import ./first_dates
 import ./outages
-import ./periods
+import ./reported_time
 import ./state { database }
 import ./station { Bucket, Code, Name, Station }
 
@@ -95,7 +95,7 @@ fn remove(caller: SignedIn<Text>, request: Request, code: Code) -> Response {
     _ = state.station(code)
     if state.tips.count_under(code) > 0 { fail error.conflict("it has tips", code: "has_tips") }
     state.stations.remove(code)
-    periods.remove_all(edit state, code)
+    reported_time.remove_all(edit state, code)
     outages.remove_all(edit state, code)
 
     // Otherwise they'd work for the next station that has this code.

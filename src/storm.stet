@@ -3,11 +3,11 @@ import markup
 import zone as zones { Zone }
 import ./coverage { Standing }
 import ./days { Day }
+import ./saved_totals
 import ./state { State }
 import ./station { Station }
 import ./tips
 import ./totals { DayTotals, Total }
-import ./saved_totals
 
 // A day is none if it's before the record, or doesn't last 23, 24 or 25 hours.
 data Reading {

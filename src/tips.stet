@@ -37,7 +37,7 @@ spec fn is_in_overfull_day(state: State, code: Str, moment: Moment) -> Bool {
 
 // Saves the tips that the station doesn't have yet, and returns how many those were. Call it in a
 // change, which saves none of them if it fails. Only tests pass `max_in_all`.
-pub fn record(
+pub fn save(
   edit state: State,
   code: Str,
   moments: [Moment],

@@ -14,9 +14,9 @@ test "a day holds 20,000 tips, and takes them again when it's full" {
   now = nine_am + 48h
   state.stations.put("kew", kew)
   full_day = List.filled_by(20_000, i => nine_am + 1s * i)
-  expect record(edit state, "kew", full_day, now) == 20_000
-  expect record(edit state, "kew", [nine_am, nine_am - 1us, nine_am + 24h], now) == 2
-  expect record(edit state, "kew", [nine_am + 1us], now) fails error.Error { status: 409, .. }
+  expect save(edit state, "kew", full_day, now) == 20_000
+  expect save(edit state, "kew", [nine_am, nine_am - 1us, nine_am + 24h], now) == 2
+  expect save(edit state, "kew", [nine_am + 1us], now) fails error.Error { status: 409, .. }
 }
 
 // slow/fullest_station.py does the same with the real limit of 10 million.
@@ -25,12 +25,12 @@ test "a full station takes its own tips again but no new one, and leaves room at
   now = Moment.epoch() + 240h
   for code in ["kew", "kew-2"] { state.stations.put(code, kew) }
   daily = List.filled_by(4, i => now - 24h * i)
-  expect record(edit state, "kew-2", daily[..3], now, max_in_all: 3) == 3
-  expect record(edit state, "kew", daily[..2], now, max_in_all: 3) == 2
-  expect record(edit state, "kew", daily[..3], now, max_in_all: 3) == 1
-  expect record(edit state, "kew", daily[..3], now, max_in_all: 3) == 0
-  expect record(edit state, "kew", daily, now, max_in_all: 3) fails error.Error { status: 409, .. }
+  expect save(edit state, "kew-2", daily[..3], now, max_in_all: 3) == 3
+  expect save(edit state, "kew", daily[..2], now, max_in_all: 3) == 2
+  expect save(edit state, "kew", daily[..3], now, max_in_all: 3) == 1
+  expect save(edit state, "kew", daily[..3], now, max_in_all: 3) == 0
+  expect save(edit state, "kew", daily, now, max_in_all: 3) fails error.Error { status: 409, .. }
 }
 
-// `record`'s claim has the limit as a parameter, so this is what ties it to NOTES.md.
+// `save`'s claim has the limit as a parameter, so this is what ties it to NOTES.md.
 expect max_per_station == 10_000_000

@@ -11,9 +11,9 @@ fn minutes(from: Int, to: Int) -> Period {
 
 test "a logger that reports every minute has one stretch, and leaves other stations' alone" {
   var state = State {}
-  for code in ["ke", "kew-2"] { record(edit state, code, minutes(5, 6)) }
+  for code in ["ke", "kew-2"] { save(edit state, code, minutes(5, 6)) }
   for minute in 0..100 {
-    record(edit state, "kew", minutes(minute, minute + 1), limit: 1)
+    save(edit state, "kew", minutes(minute, minute + 1), limit: 1)
   }
 
   expect meeting(state, "kew", minutes(-10, 200)) == [minutes(0, 100)]
@@ -30,9 +30,9 @@ test "a logger that reports every minute has one stretch, and leaves other stati
 // test/largest.py does the same with the real limit.
 test "a station with all its stretches can still repeat, lengthen and join them" {
   var state = State {}
-  for from in [10, 20, 30] { record(edit state, "kew", minutes(from, from + 1), limit: 3) }
-  expect record(edit state, "kew", minutes(40, 41), limit: 3) fails error.Error { status: 409, .. }
-  record(edit state, "wick", minutes(40, 41), limit: 3)
+  for from in [10, 20, 30] { save(edit state, "kew", minutes(from, from + 1), limit: 3) }
+  expect save(edit state, "kew", minutes(40, 41), limit: 3) fails error.Error { status: 409, .. }
+  save(edit state, "wick", minutes(40, 41), limit: 3)
   for period in [
     minutes(10, 11),
     minutes(9, 10),
@@ -40,7 +40,7 @@ test "a station with all its stretches can still repeat, lengthen and join them"
     minutes(11, 20),
     minutes(40, 41),
   ] {
-    record(edit state, "kew", period, limit: 3)
+    save(edit state, "kew", period, limit: 3)
   }
 
   expect meeting(state, "kew", minutes(0, 50)) == [minutes(9, 21), minutes(30, 32), minutes(40, 41)]

@@ -1,5 +1,5 @@
-// The terms in which `record`'s helpers say what they do.
-part of periods
+// The terms in which `save`'s helpers say what they do.
+part of reported_time
 
 // Whether `met` has just the station's stretches that overlap or meet the period.
 pub spec fn are_met(state: State, code: Str, period: Period, met: [Period]) -> Bool {

@@ -1,4 +1,5 @@
-// Saves the periods for which a station's logger has sent all its tips.
+// A station's reported time, which is all the periods for which its logger has sent every tip. It's
+// saved as stretches, each of which is some periods that meet or overlap.
 import error
 import time { Date }
 import ./days
@@ -7,7 +8,7 @@ import ./state { State, Stretch }
 import ./station { Station }
 import ./tips
 
-part proofs/periods
+part proofs/reported_time
 
 // One change may have to join or remove them all.
 const max_stretches = 20_000
@@ -17,7 +18,7 @@ pub type Given = pair(Period) | day(Date)
 
 // Returns the period that a logger means. Fails with 422 if it can't have reported that period, or
 // if one of the tips that came with it is outside it.
-pub fn checked(
+pub fn checked_period(
   code: Str,
   station: Station,
   given: Given,
@@ -75,7 +76,7 @@ fn before_record(first_date: Date) -> error.Error {
 
 // Adds the period to the station's reported time, as one stretch with all those that it meets. Call
 // it in a change, which saves nothing if it fails. Only tests pass `limit`.
-pub fn record(edit state: State, code: Str, period: Period, limit: Int = max_stretches) {
+pub fn save(edit state: State, code: Str, period: Period, limit: Int = max_stretches) {
   // Just this period is added, at just this station, and nothing that was reported is lost.
   claim if succeeds and (old state).has_stretches_apart() {
     every owner: Text, moment: Moment {
@@ -177,7 +178,7 @@ pub spec fn is_latest_end(state: State, code: Str, end: Moment) -> Bool {
 }
 
 // Returns the latest end of the station's periods, or none if that doesn't reach into its record.
-pub fn reported_to(state: State, code: Str, station: Station) -> Moment? {
+pub fn latest_end(state: State, code: Str, station: Station) -> Moment? {
   claim if state.has_stretches_apart() and result is some(end) { is_latest_end(state, code, end) }
 
   last = try state.stretches.get((code, try last_start(state, code)))
