@@ -5,7 +5,6 @@ import ./period { Period }
 import ./period_set { PeriodSet }
 import ./reported_time
 import ./state { State }
-import ./station { Station }
 import ./totals { Total }
 
 pub type Status = complete | partial | missing
@@ -14,7 +13,7 @@ pub Status is Json
 // How far the total of an hour or a day can be relied on.
 pub data Quality { status: Status, complete_hours: Int }
 
-spec fn is_covered(state: State, code: Str, moment: Moment) -> Bool {
+pub spec fn is_covered(state: State, code: Str, moment: Moment) -> Bool {
   state.is_reported(code, moment) and not state.is_faulty(code, moment)
 }
 
@@ -56,9 +55,9 @@ pub proof fn complete_by_the_hour(state: State, code: Str, start: Moment, hours:
 }
 
 // A station's reported and faulty time, as far as it's been loaded.
-data Coverage { reported: PeriodSet, faulty: PeriodSet }
+pub data Coverage { reported: PeriodSet, faulty: PeriodSet }
 
-spec fn Coverage.has(self, moment: Moment) -> Bool {
+pub spec fn Coverage.has(self, moment: Moment) -> Bool {
   @reported.has(moment) and not @faulty.has(moment)
 }
 
@@ -68,7 +67,7 @@ spec fn Coverage.is_loaded(self, state: State, code: Str, from: Moment, to: Mome
   }
 }
 
-fn load(state: State, code: Str, window: Period) -> Coverage {
+pub fn load(state: State, code: Str, window: Period) -> Coverage {
   claim if state.has_stretches_apart() {
     every moment: Moment {
       if window.has(moment) {
@@ -84,7 +83,7 @@ fn load(state: State, code: Str, window: Period) -> Coverage {
   }
 }
 
-fn Coverage.has_all(self, period: Period) -> Bool {
+pub fn Coverage.has_all(self, period: Period) -> Bool {
   claim result == every moment: Moment {
     if period.has(moment) { @has(moment) }
   }
@@ -162,67 +161,4 @@ pub fn qualities(state: State, code: Str, totals: [Total], now: Moment) -> List<
   to = totals.map(total => total.end).max() else return []
   coverage = load(state, code, Period { from, to })
   totals.map(total => coverage.quality_of(state, code, total, now))
-}
-
-// How a station stands at one moment, for the storm page alone.
-pub type Standing {
-  pub readonly reported_to: Moment?,
-  pub readonly is_silent: Bool,
-  pub readonly is_out_of_order: Bool,
-  coverage: Coverage,
-  now: Moment,
-}
-
-const max_silence = 30m
-
-// The page goes back to the start of the day before, and two days last 50 hours at most.
-const page_reach = 50h
-
-pub fn standing_of(state: State, code: Str, station: Station, now: Moment) -> Standing {
-  claim result.now == now
-  claim if state.has_stretches_apart() { result.is_out_of_order == state.is_faulty(code, now) }
-
-  claim result.is_silent == not (result.reported_to is some(end) and now <= end + 30m)
-  claim if state.has_stretches_apart() and result.reported_to is some(end) {
-    reported_time.is_latest_end(state, code, end)
-  }
-
-  // Only a logger that isn't silent is trusted beyond its periods, and never during an outage.
-  claim if state.has_stretches_apart() {
-    every moment: Moment {
-      if now - 50h <= moment < now {
-        result.coverage.has(moment)
-          == (is_covered(state, code, moment)
-            or (not result.is_silent
-              and result.reported_to is some(end)
-              and end <= moment
-              and not state.is_faulty(code, moment)))
-      }
-    }
-  }
-
-  instant = Period { from: now, to: now + 1us }
-  var coverage = load(state, code, Period { from: now - page_reach, to: instant.to })
-  reported_to = reported_time.latest_end(state, code, station)
-  var is_silent = true
-  if reported_to is some(end) and now - end <= max_silence {
-    is_silent = false
-
-    // Otherwise the hour under way would always be in doubt, between one report and the next.
-    if end < now { coverage.reported.add(Period { from: end, to: now }) }
-  }
-
-  is_out_of_order = coverage.faulty.has_any(instant)
-  Standing { reported_to, is_silent, is_out_of_order, coverage, now }
-}
-
-// Whether any of the total's time so far isn't covered.
-pub fn Standing.doubts(self, total: Total) -> Bool {
-  require @now - page_reach <= total.start
-  claim result == any moment: Moment {
-    total.start <= moment < min(total.end, @now) and not @coverage.has(moment)
-  }
-
-  to = min(total.end, @now)
-  total.start < to and not @coverage.has_all(Period { from: total.start, to })
 }

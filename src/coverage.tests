@@ -5,7 +5,6 @@ import ./network {
   add_station, day_ending, hour_statuses, log_in, mark_outage, pair, post_period, post_tips,
   set_up_station, upload_files, whole_day, with_server,
 }
-import ./state { Outage }
 import ./times { at }
 
 test "a dry day is told from one with no data, and a late tip still counts" with scenarios {
@@ -94,18 +93,4 @@ test "an hour that's reported ahead of the clock isn't complete until it ends" w
     expect hour_statuses(admin, "kew", "2027-03-02") == "cp" + "m".repeat(22)
     expect day_ending(admin, "kew", "2027-03-02") == "24,0,0,false,partial,1"
   })
-}
-
-test "a logger is silent after more than 30 minutes, and an outage includes only its start" {
-  first_date = time.date(Moment.epoch())
-  kew = Station { name: "Kew", zone_name: "UTC", bucket: 1, added_at: Moment.epoch(), first_date }
-  period = Period { from: Moment.epoch(), to: Moment.epoch() + 1h }
-  var state = State {}
-  reported_time.save(edit state, "kew", period)
-  state.outages.put(("kew", "1"), Outage { period, reason: "frozen", marked_by: "ann" })
-  expect not standing_of(state, "kew", kew, period.to + 30m).is_silent
-  expect standing_of(state, "kew", kew, period.to + 30m + 1us).is_silent
-  edges = [period.from - 1us, period.from, period.to - 1us, period.to]
-  expect edges.map(now => standing_of(state, "kew", kew, now).is_out_of_order)
-    == [false, true, true, false]
 }

@@ -1,9 +1,9 @@
 // The table of every station's rain right now, which the live page shows.
 import markup
 import zone as zones { Zone }
-import ./coverage { Standing }
 import ./days { Day }
 import ./saved_totals
+import ./standing { Standing }
 import ./state { State }
 import ./station { Station }
 import ./tips
@@ -78,7 +78,7 @@ pub fn table_at(state: State, now: Moment) -> Html {
   // The wettest come first, and one with no total goes last.
   readings.sort_by(reading => -(reading.today?.whole.tenths_mm else -1))
   rows = readings.map(reading => {
-    row_of(reading, coverage.standing_of(state, reading.code, reading.station, now), now)
+    row_of(reading, Standing.of(state, reading.code, reading.station, now), now)
   })
 
   """
