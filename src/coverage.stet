@@ -23,9 +23,9 @@ spec fn is_complete(state: State, code: Str, from: Moment, to: Moment, now: Mome
   }
 }
 
-spec fn is_uncovered(state: State, code: Str, total: Total) -> Bool {
+spec fn is_uncovered(state: State, code: Str, period: Period) -> Bool {
   every moment: Moment {
-    if total.start <= moment < total.end { not is_covered(state, code, moment) }
+    if period.from <= moment < period.to { not is_covered(state, code, moment) }
   }
 }
 
@@ -39,10 +39,11 @@ spec fn complete_count(state: State, code: Str, start: Moment, hours: Int, now: 
 }
 
 spec fn is_right(state: State, code: Str, total: Total, quality: Quality, now: Moment) -> Bool {
-  (quality.status == :complete) == is_complete(state, code, total.start, total.end, now)
-    and (quality.status == :missing) == (total.tips == 0 and is_uncovered(state, code, total))
-    and quality.complete_hours
-      == complete_count(state, code, total.start, (total.end - total.start) / 1h, now)
+  Period { from, to } = total.period
+  (quality.status == :complete) == is_complete(state, code, from, to, now)
+    and (quality.status == :missing)
+      == (total.tips == 0 and is_uncovered(state, code, total.period))
+    and quality.complete_hours == complete_count(state, code, from, (to - from) / 1h, now)
 }
 
 // A day is complete exactly when all its hours are.
@@ -61,9 +62,9 @@ pub spec fn Coverage.has(self, moment: Moment) -> Bool {
   @reported.has(moment) and not @faulty.has(moment)
 }
 
-spec fn Coverage.is_loaded(self, state: State, code: Str, from: Moment, to: Moment) -> Bool {
+spec fn Coverage.is_loaded(self, state: State, code: Str, period: Period) -> Bool {
   every moment: Moment {
-    if from <= moment < to { @has(moment) == is_covered(state, code, moment) }
+    if period.from <= moment < period.to { @has(moment) == is_covered(state, code, moment) }
   }
 }
 
@@ -105,13 +106,11 @@ fn Coverage.is_complete(self, period: Period, now: Moment) -> Bool {
 
 // `state` and `code` are only for the claim.
 fn Coverage.quality_of(self, state: State, code: Str, total: Total, now: Moment) -> Quality {
-  claim if @is_loaded(state, code, total.start, total.end) {
-    is_right(state, code, total, result, now)
-  }
+  claim if @is_loaded(state, code, total.period) { is_right(state, code, total, result, now) }
 
-  period = Period { from: total.start, to: total.end }
-  hours = (total.end - total.start) / 1h
-  proof count_of_uniform_hours(state, code, total, hours, now)
+  period = total.period
+  hours = period.whole_hours()
+  proof count_of_uniform_hours(state, code, period, hours, now)
   if @is_complete(period, now) { return Quality { status: :complete, complete_hours: hours } }
   if not @has_any(period) {
     return Quality { status: if total.tips == 0 { :missing } else { :partial }, complete_hours: 0 }
@@ -119,32 +118,32 @@ fn Coverage.quality_of(self, state: State, code: Str, total: Total, now: Moment)
 
   var complete_hours = 0
   for hour in 0..hours {
-    invariant if @is_loaded(state, code, total.start, total.end) {
-      complete_hours == complete_count(state, code, total.start, hour, now)
+    invariant if @is_loaded(state, code, period) {
+      complete_hours == complete_count(state, code, period.from, hour, now)
     }
 
-    from = total.start + 1h * hour
+    from = period.from + 1h * hour
     if @is_complete(Period { from, to: from + 1h }, now) { complete_hours += 1 }
   }
 
   Quality { status: :partial, complete_hours }
 }
 
-// If all of a total's time is complete, or none of it is covered, so it is with each of its hours.
-proof fn count_of_uniform_hours(state: State, code: Str, total: Total, hours: Int, now: Moment) {
-  require 0 <= hours <= (total.end - total.start) / 1h
-  claim if is_complete(state, code, total.start, total.end, now) {
-    complete_count(state, code, total.start, hours, now) == hours
+// If all of a period is complete, or none of it is covered, so it is with each of its hours.
+proof fn count_of_uniform_hours(state: State, code: Str, period: Period, hours: Int, now: Moment) {
+  require 0 <= hours <= (period.to - period.from) / 1h
+  claim if is_complete(state, code, period.from, period.to, now) {
+    complete_count(state, code, period.from, hours, now) == hours
   }
 
-  claim if is_uncovered(state, code, total) {
-    complete_count(state, code, total.start, hours, now) == 0
+  claim if is_uncovered(state, code, period) {
+    complete_count(state, code, period.from, hours, now) == 0
   }
 
   if hours > 0 {
-    count_of_uniform_hours(state, code, total, hours - 1, now)
-    prove if is_uncovered(state, code, total) {
-      not is_covered(state, code, total.start + 1h * (hours - 1))
+    count_of_uniform_hours(state, code, period, hours - 1, now)
+    prove if is_uncovered(state, code, period) {
+      not is_covered(state, code, period.from + 1h * (hours - 1))
     }
   }
 }
@@ -157,8 +156,8 @@ pub fn qualities(state: State, code: Str, totals: [Total], now: Moment) -> List<
     every i, total in totals { is_right(state, code, total, result[i], now) }
   }
 
-  from = totals.map(total => total.start).min() else return []
-  to = totals.map(total => total.end).max() else return []
+  from = totals.map(total => total.period.from).min() else return []
+  to = totals.map(total => total.period.to).max() else return []
   coverage = load(state, code, Period { from, to })
   totals.map(total => coverage.quality_of(state, code, total, now))
 }

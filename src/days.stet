@@ -2,25 +2,25 @@
 import error
 import time { Date, TimeOfDay }
 import zone as zones { LocalTime, Zone }
+import ./period { Period }
 
 const nine_am = TimeOfDay { hour: 9, minute: 0, second: 0, ms: 0 }
 
 pub type HourCount = Int where 23 <= it <= 25
 
-// An observation day, which includes `start` and not `end`. `date` is the one on which it ends.
+// An observation day. `date` is the one on which it ends.
 pub type Day {
   pub readonly date: Date,
-  pub readonly start: Moment,
-  pub readonly end: Moment,
+  pub readonly period: Period,
   pub readonly hour_count: HourCount,
 }
-  claim @end - @start == 1h * @hour_count
+  claim @period.to - @period.from == 1h * @hour_count
 
-pub fn Day.has(self, moment: Moment) -> Bool { @start <= moment < @end }
+pub fn Day.has(self, moment: Moment) -> Bool { @period.has(moment) }
 
 // When an hour begins, where the one at 9 a.m. is 0. Hours are counted in elapsed time, so one that
 // the clocks repeat is two hours, and one that they skip is none.
-pub fn Day.hour_start(self, hour: Int) -> Moment { @start + 1h * hour }
+pub fn Day.hour_start(self, hour: Int) -> Moment { @period.from + 1h * hour }
 
 // Returns the hour that `moment` falls in.
 pub fn Day.hour_of(self, moment: Moment) -> Int {
@@ -29,10 +29,10 @@ pub fn Day.hour_of(self, moment: Moment) -> Int {
 
   // It's in that hour, and in no other.
   claim every hour in 0..@hour_count {
-    (@start + 1h * hour <= moment < @start + 1h * (hour + 1)) == (hour == result)
+    (@period.from + 1h * hour <= moment < @period.from + 1h * (hour + 1)) == (hour == result)
   }
 
-  (moment - @start) / 1h
+  (moment - @period.from) / 1h
 }
 
 // Whether the zone's clocks show exactly 9:00:00 on `date` at `moment`.
@@ -45,11 +45,11 @@ spec fn is_only_nine_am(zone: Zone, moment: Moment, date: Date) -> Bool {
   every other: Moment { is_nine_am(zone, other, date) == (other == moment) }
 }
 
-// Whether the clocks are left alone from `start` to `end`, except perhaps at `change`.
-spec fn changes_only_at(zone: Zone, start: Moment, end: Moment, change: Moment) -> Bool {
+// Whether the clocks are left alone from `from` to `to`, except perhaps at `change`.
+spec fn changes_only_at(zone: Zone, from: Moment, to: Moment, change: Moment) -> Bool {
   every moment: Moment {
-    if start <= moment <= end {
-      zone.offset_at(moment) == zone.offset_at(if moment < change { start } else { end })
+    if from <= moment <= to {
+      zone.offset_at(moment) == zone.offset_at(if moment < change { from } else { to })
     }
   }
 }
@@ -64,9 +64,9 @@ fn nine_am_on(zone: Zone, date: Date) -> Moment? {
 }
 
 // Clocks that changed twice could show another date in between, and then two days would overlap.
-fn changes_twice(zone: Zone, start: Moment, end: Moment) -> Bool {
-  first = zone.next_change(start) else return false
-  first < end and zone.next_change(first) is some(second) and second <= end
+fn changes_twice(zone: Zone, from: Moment, to: Moment) -> Bool {
+  first = zone.next_change(from) else return false
+  first < to and zone.next_change(first) is some(second) and second <= to
 }
 
 // Returns the observation day that carries `date`. Returns none if a change of the clocks keeps it
@@ -76,15 +76,15 @@ pub fn ending_on(zone: Zone, date: Date) -> Day? {
   claim if result is some(day) { day.date == date }
   claim if result is some(day) and is_in_proved_years(date) {
     date.plus_days(-1) is some(eve)
-      and is_nine_am(zone, day.start, eve)
-      and is_nine_am(zone, day.end, date)
+      and is_nine_am(zone, day.period.from, eve)
+      and is_nine_am(zone, day.period.to, date)
   }
 
-  start = try nine_am_on(zone, try date.plus_days(-1))
-  end = try nine_am_on(zone, date)
-  hour_count = try HourCount.of((end - start) / 1h)
-  if end - start != 1h * hour_count or changes_twice(zone, start, end) { return none }
-  Day { date, start, end, hour_count }
+  from = try nine_am_on(zone, try date.plus_days(-1))
+  to = try nine_am_on(zone, date)
+  hour_count = try HourCount.of((to - from) / 1h)
+  if to - from != 1h * hour_count or changes_twice(zone, from, to) { return none }
+  Day { date, period: Period { from, to }, hour_count }
 }
 
 // The same for a request about the station with this code. Fails with 422 if there's no such day.
@@ -104,15 +104,15 @@ pub proof fn regular_day_exists(
   zone: Zone,
   eve: Date,
   date: Date,
-  start: Moment,
-  end: Moment,
+  from: Moment,
+  to: Moment,
   change: Moment,
 ) {
   require is_in_proved_years(date), date.plus_days(-1) == eve
-  require is_only_nine_am(zone, start, eve), is_only_nine_am(zone, end, date)
-  require end - start == 23h or end - start == 24h or end - start == 25h
-  require changes_only_at(zone, start, end, change)
-  claim ending_on(zone, date) is some(day) and day.start == start and day.end == end
+  require is_only_nine_am(zone, from, eve), is_only_nine_am(zone, to, date)
+  require to - from == 23h or to - from == 24h or to - from == 25h
+  require changes_only_at(zone, from, to, change)
+  claim ending_on(zone, date) is some(day) and day.period.from == from and day.period.to == to
 }
 
 // No tip can fall between one day and the next, or in both. One at exactly 9:00 is in the later.
@@ -120,7 +120,9 @@ pub proof fn days_meet(zone: Zone, date: Date) {
   claim if ending_on(zone, date) is some(day)
       and date.plus_days(-1) is some(eve)
       and ending_on(zone, eve) is some(earlier) {
-    earlier.end == day.start and day.has(day.start) and not earlier.has(day.start)
+    earlier.period.to == day.period.from
+      and day.has(day.period.from)
+      and not earlier.has(day.period.from)
   }
 }
 
@@ -147,7 +149,7 @@ pub fn date_at(zone: Zone, moment: Moment) -> Date? {
 // Returns the observation day in which `moment` falls, or none if `ending_on` has no such day.
 pub fn containing(zone: Zone, moment: Moment) -> Day? {
   claim if result is some(day) {
-    day.start <= moment < day.end and ending_on(zone, day.date) == day
+    day.period.from <= moment < day.period.to and ending_on(zone, day.date) == day
   }
 
   day = try ending_on(zone, try date_at(zone, moment))
@@ -157,12 +159,12 @@ pub fn containing(zone: Zone, moment: Moment) -> Day? {
 // If any day has a moment, that's the day that is found for it.
 pub proof fn day_is_found(zone: Zone, date: Date, moment: Moment) {
   require is_in_proved_years(date)
-  claim if ending_on(zone, date) is some(day) and day.start <= moment < day.end {
+  claim if ending_on(zone, date) is some(day) and day.period.from <= moment < day.period.to {
     date_at(zone, moment) == date and containing(zone, moment) == day
   }
 
   if ending_on(zone, date) is some(day) and day.has(moment) and date.plus_days(-1) is some(eve) {
-    clock_stays_in_day(zone, eve, date, day.start, day.end, moment)
+    clock_stays_in_day(zone, eve, date, day.period.from, day.period.to, moment)
     date_follows_clock(zone, date, moment)
   }
 }
@@ -180,20 +182,20 @@ proof fn clock_stays_in_day(
   zone: Zone,
   eve: Date,
   date: Date,
-  start: Moment,
-  end: Moment,
+  from: Moment,
+  to: Moment,
   moment: Moment,
 ) {
   require time.epoch_day(date) == time.epoch_day(eve) + 1
-  require is_only_nine_am(zone, start, eve), is_only_nine_am(zone, end, date)
-  require start <= moment < end, not changes_twice(zone, start, end)
+  require is_only_nine_am(zone, from, eve), is_only_nine_am(zone, to, date)
+  require from <= moment < to, not changes_twice(zone, from, to)
   claim shows_day(zone, moment, date)
 
   // Clocks that ran past either 9 a.m. would have to show it a second time.
-  if zone.next_change(start) is some(change) and change <= moment {
-    if end - moment > 24h { prove is_nine_am(zone, end - 24h, eve) }
+  if zone.next_change(from) is some(change) and change <= moment {
+    if to - moment > 24h { prove is_nine_am(zone, to - 24h, eve) }
   } else {
-    if moment - start >= 24h { prove is_nine_am(zone, start + 24h, date) }
+    if moment - from >= 24h { prove is_nine_am(zone, from + 24h, date) }
   }
 }
 

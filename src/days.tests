@@ -51,8 +51,8 @@ test "only Lord Howe Island and Troll have irregular days in 2027" {
 
 // Checks each hour of a day against the wall clock, which `ending_on` never reads.
 fn check_day(zone: Zone, day: Day) {
-  expect zone.format("%F %T", day.end) == "{day.date} 09:00:00"
-  expect zone.format("%F %T", day.start) == "{day.date.plus_days(-1) else day.date} 09:00:00"
+  expect zone.format("%F %T", day.period.to) == "{day.date} 09:00:00"
+  expect zone.format("%F %T", day.period.from) == "{day.date.plus_days(-1) else day.date} 09:00:00"
   for hour in 0..day.hour_count {
     expect zone.format("%M:%S", day.hour_start(hour)) == "00:00"
     for moment in [day.hour_start(hour), day.hour_start(hour + 1) - 1us] {

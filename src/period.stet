@@ -20,3 +20,5 @@ pub fn Period.overlap(self, other: Period) -> Period? {
   (from, to) = (max(@from, other.from), min(@to, other.to))
   if from < to { Period { from, to } } else { none }
 }
+
+pub fn Period.whole_hours(self) -> Int { (@to - @from) / 1h }

@@ -34,9 +34,7 @@ pub fn checked_period(
       and (every moment in moments { result.from <= moment < result.to })
       and match given {
         :pair(pair) => result == pair
-        :day(date) => days.ending_on(station.zone(), date) is some(day)
-          and result.from == day.start
-          and result.to == day.end
+        :day(date) => days.ending_on(station.zone(), date) is some(day) and result == day.period
       }
   }
 
@@ -46,8 +44,7 @@ pub fn checked_period(
     :pair(pair) => pair
     :day(date) => {
       if date < first_date { fail before_record(first_date) }
-      day = days.regular_day(code, zone, date)
-      Period { from: day.start, to: day.end }
+      days.regular_day(code, zone, date).period
     }
   }
 

@@ -41,11 +41,11 @@ fn figure_of(zone: Zone, total: Total, quality: Quality, now: Moment) -> Figure 
   // The offset tells apart the two hours that the clocks repeat.
   pattern = "%FT%T%:z"
   Figure {
-    start: zone.format(pattern, total.start),
-    end: zone.format(pattern, total.end),
+    start: zone.format(pattern, total.period.from),
+    end: zone.format(pattern, total.period.to),
     tips: total.tips,
     tenths_mm: total.tenths_mm,
-    ended: total.end <= now,
+    ended: total.period.to <= now,
     status: quality.status,
     complete_hours: quality.complete_hours,
   }
@@ -122,13 +122,12 @@ fn cells_of(
 ) -> List<Text> {
   Figure { start, end, tips: tip_count, tenths_mm, ended, status, complete_hours } =
     figure_of(zone, row.total, quality, now)
-  hours = (row.total.end - row.total.start) / 1h
   [
     code,
     "{row.date}",
     start,
     end,
-    "{hours}",
+    "{row.total.period.whole_hours()}",
     "{tip_count}",
     "{tenths_mm}",
     "{ended}",

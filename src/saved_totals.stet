@@ -1,5 +1,6 @@
 // Reads a station's saved tips back as the totals of a day and its hours.
 import ./days { Day }
+import ./period { Period }
 import ./state { State }
 import ./station { Bucket }
 import ./tips
@@ -10,21 +11,20 @@ part proofs/saved_totals
 // Whether `total` has just the station's saved tips in its period, and its own bucket for each.
 pub spec fn is_saved_rain(state: State, code: Str, total: Total) -> Bool {
   state.station_row(code) is some(found)
-    and total.tips == tips.saved_count(state, code, total.start, total.end)
+    and total.tips == tips.saved_count(state, code, total.period)
     and total.tenths_mm == total.tips * found.bucket
 }
 
 // Whether `rain` is the station's own observation day, with the right totals for it and its hours.
 pub spec fn is_saved_day(state: State, code: Str, rain: DayTotals) -> Bool {
   state.day_of(code, rain.day.date) == rain.day
-    and rain.whole.start == rain.day.start
-    and rain.whole.end == rain.day.end
+    and rain.whole.period == rain.day.period
     and is_saved_rain(state, code, rain.whole)
     and rain.hours.size == rain.day.hour_count
     and rain.hours.sum(total => total.tenths_mm) == rain.whole.tenths_mm
     and every hour, total in rain.hours {
-      total.start == rain.day.start + 1h * hour
-        and total.end == rain.day.start + 1h * (hour + 1)
+      total.period.from == rain.day.period.from + 1h * hour
+        and total.period.to == rain.day.period.from + 1h * (hour + 1)
         and is_saved_rain(state, code, total)
     }
 }
@@ -40,9 +40,9 @@ pub fn totals_for(state: State, code: Str, bucket: Bucket, day: Day, now: Moment
 
   moments = saved_in(state, code, day)
   rain = totals.add_up(day, moments, bucket)
-  proof counts_agree(state, code, day, moments, day.start, day.end)
+  proof counts_agree(state, code, day, moments, day.period)
   prove every total in rain.hours { is_saved_rain(state, code, total) } by {
-    counts_agree(state, code, day, moments, total.start, total.end)
+    counts_agree(state, code, day, moments, total.period)
   }
 
   rain
@@ -51,11 +51,12 @@ pub fn totals_for(state: State, code: Str, bucket: Bucket, day: Day, now: Moment
 fn saved_in(state: State, code: Str, day: Day) -> List<Moment> {
   // It has all of the station's tips in that day, no others, and none twice.
   claim every moment: Moment {
-    result.has(moment) == (tips.has_tip(state, code, moment) and day.start <= moment < day.end)
+    result.has(moment)
+      == (tips.has_tip(state, code, moment) and day.period.from <= moment < day.period.to)
   }
 
   claim every i in 1..result.size { result[i - 1] < result[i] }
 
-  keys = state.tips.all().from((code, day.start)).before((code, day.end)).keys()
+  keys = state.tips.all().from((code, day.period.from)).before((code, day.period.to)).keys()
   keys.map(((_, moment)) => moment)
 }

@@ -2,6 +2,7 @@
 import error
 import time { Date }
 import ./days { Day }
+import ./period { Period }
 import ./saved_totals
 import ./state { State }
 import ./station { Code, Station }
@@ -143,12 +144,12 @@ fn rows_of_day(kind: Sheet, rain: DayTotals) -> List<Row> {
 
 // Whether `row` has the station's rain for the whole of its day, or for 60 minutes of it.
 spec fn is_right_row(state: State, kind: Sheet, code: Str, row: Row) -> Bool {
-  Total { start, end, .. } = row.total
+  Period { from, to } = row.total.period
   state.day_of(code, row.date) is some(day)
     and saved_totals.is_saved_rain(state, code, row.total)
     and match kind {
-      :daily => start == day.start and end == day.end
-      :hourly => end - start == 1h and day.start <= start and end <= day.end
+      :daily => row.total.period == day.period
+      :hourly => to - from == 1h and day.period.from <= from and to <= day.period.to
     }
 }
 
@@ -159,10 +160,10 @@ spec fn is_unbroken(state: State, code: Str, rows: [Row], first: Int, last: Int)
   if rows.size == 0 { return false }
   (top, bottom) = (rows[0], rows[rows.size - 1])
   time.epoch_day(top.date) == first
-    and state.day_of(code, top.date)?.start == top.total.start
+    and state.day_of(code, top.date)?.period.from == top.total.period.from
     and time.epoch_day(bottom.date) == last
-    and state.day_of(code, bottom.date)?.end == bottom.total.end
-    and every i in 1..rows.size { rows[i - 1].total.end == rows[i].total.start }
+    and state.day_of(code, bottom.date)?.period.to == bottom.total.period.to
+    and every i in 1..rows.size { rows[i - 1].total.period.to == rows[i].total.period.from }
 }
 
 // What a reader gets by adding up the rows that have this date.
@@ -173,7 +174,7 @@ spec fn rain_on(rows: [Row], date: Date) -> Int {
 // What they should get.
 spec fn saved_rain_on(state: State, code: Str, date: Date) -> Int? {
   day = try state.day_of(code, date)
-  tips.saved_count(state, code, day.start, day.end) * (try state.station_row(code)).bucket
+  tips.saved_count(state, code, day.period) * (try state.station_row(code)).bucket
 }
 
 // Whether these are the station's rows for the days numbered from `first` to `last`.

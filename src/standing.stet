@@ -60,11 +60,11 @@ pub fn Standing.of(state: State, code: Str, station: Station, now: Moment) -> St
 
 // Whether any of the total's time so far isn't covered.
 pub fn Standing.doubts(self, total: Total) -> Bool {
-  require @now - page_reach <= total.start
+  require @now - page_reach <= total.period.from
   claim result == any moment: Moment {
-    total.start <= moment < min(total.end, @now) and not @covered.has(moment)
+    total.period.from <= moment < min(total.period.to, @now) and not @covered.has(moment)
   }
 
-  to = min(total.end, @now)
-  total.start < to and not @covered.has_all(Period { from: total.start, to })
+  (from, to) = (total.period.from, min(total.period.to, @now))
+  from < to and not @covered.has_all(Period { from, to })
 }

@@ -35,14 +35,15 @@ fn reading_of(state: State, code: Str, station: Station, now: Moment) -> Reading
 
   // A day in the station's record is never left out, and the day before is the one just before.
   claim if is_recorded(state, code, now, now) { result.today is not none }
-  claim if result.today is some(rain) and is_recorded(state, code, rain.day.start - 1us, now) {
-    result.yesterday is some(earlier) and earlier.day.has(rain.day.start - 1us)
+  claim if result.today is some(rain)
+      and is_recorded(state, code, rain.day.period.from - 1us, now) {
+    result.yesterday is some(earlier) and earlier.day.has(rain.day.period.from - 1us)
   }
 
   zone = station.zone()
   today = recorded_day(station, zone, now, now)
   yesterday = if today is some(day) {
-    recorded_day(station, zone, day.start - 1us, now)
+    recorded_day(station, zone, day.period.from - 1us, now)
   } else {
     none
   }

@@ -2,6 +2,7 @@
 import error
 import zone as zones { Zone }
 import ./days { Day }
+import ./period { Period }
 import ./state { State, Tip }
 import ./station { Station }
 
@@ -20,9 +21,9 @@ pub spec fn has_tip(state: State, code: Str, moment: Moment) -> Bool {
   state.tips.row((code, moment)) is not none
 }
 
-// How many of the saved tips are this station's, from `start` until just before `end`.
-pub spec fn saved_count(state: State, code: Str, start: Moment, end: Moment) -> Int {
-  state.tips.entries().count(row => row.0.0 == code and start <= row.0.1 < end)
+// How many of the saved tips are this station's, and in this period.
+pub spec fn saved_count(state: State, code: Str, period: Period) -> Int {
+  state.tips.entries().count(row => row.0.0 == code and period.from <= row.0.1 < period.to)
 }
 
 spec fn is_good(state: State, code: Str, moment: Moment, now: Moment) -> Bool {
@@ -32,7 +33,7 @@ spec fn is_good(state: State, code: Str, moment: Moment, now: Moment) -> Bool {
 spec fn is_in_overfull_day(state: State, code: Str, moment: Moment) -> Bool {
   state.zone_of(code) is some(zone)
     and days.containing(zone, moment) is some(day)
-    and saved_count(state, code, day.start, day.end) > 20_000
+    and saved_count(state, code, day.period) > 20_000
 }
 
 // Saves the tips that the station doesn't have yet, and returns how many those were. Call it in a
@@ -78,7 +79,7 @@ pub fn save(
   for day in touched {
     if count_on(state, code, day) > max_per_day {
       fail error.conflict(
-        "the day from {day.start} would have over {max_per_day} tips",
+        "the day from {day.period.from} would have over {max_per_day} tips",
         code: "too_many_tips",
       )
     }
@@ -137,9 +138,9 @@ fn days_of(station: Station, zone: Zone, moments: [Moment], now: Moment) -> Set<
 }
 
 fn count_on(state: State, code: Str, day: Day) -> Int {
-  claim result <= saved_count(state, code, day.start, day.end)
+  claim result <= saved_count(state, code, day.period)
 
-  walk = state.tips.all().from((code, day.start)).before((code, day.end))
+  walk = state.tips.all().from((code, day.period.from)).before((code, day.period.to))
   proof keys_are_counted(state, code, day, walk.rows_left().keys())
   walk.count()
 }

@@ -8,10 +8,10 @@ fn london_day(date: Str) -> Day {
 
 test "each tip adds a bucket to its own hour, and to the day" {
   day = london_day("2026-10-25")
-  tips = [day.end - 1us, day.start, day.start + 1h, day.start + 1h - 1us]
+  tips = [day.period.to - 1us, day.period.from, day.period.from + 1h, day.period.from + 1h - 1us]
   totals = add_up(day, tips, 2)
   expect totals.hours.map(total => total.tenths_mm) == [4, 2] + List.filled(22, 0) + [2]
-  expect totals.whole == Total { start: day.start, end: day.end, tips: 4, tenths_mm: 8 }
+  expect totals.whole == Total { period: day.period, tips: 4, tenths_mm: 8 }
 }
 
 test "a dry day still has all its hours" {

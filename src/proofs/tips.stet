@@ -5,13 +5,13 @@ part of tips
 proof fn keys_are_counted(state: State, code: Str, day: Day, listed: [(Text, Moment)]) {
   require listed.all_distinct(key => key)
   require every key in listed {
-    key.0 == code and day.start <= key.1 < day.end and state.tips.row(key) is not none
+    key.0 == code and day.period.from <= key.1 < day.period.to and state.tips.row(key) is not none
   }
 
-  claim listed.size <= saved_count(state, code, day.start, day.end)
+  claim listed.size <= saved_count(state, code, day.period)
 
   keys = state.tips.entries()
-    .filter(row => row.0.0 == code and day.start <= row.0.1 < day.end)
+    .filter(row => row.0.0 == code and day.period.from <= row.0.1 < day.period.to)
     .map(row => row.0)
   pigeonhole(listed, key => key, keys)
 }
