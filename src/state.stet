@@ -149,56 +149,51 @@ pub State is saved_state.Stored {
     if not is_same { after.revision += 1 }
   }
 
+  // These are the last defence against a route's bug, so they call none of the routes' code.
   fn rules(before: State, after: State, edit tx: Tx) {
-    // A new table won't compile until it's listed here.
-    State { stations, tips, stretches, outages, revision: _ } = after
+    // A new table won't compile until it's listed here, which is the time to give it rules.
+    State { stations: _, tips: _, stretches: _, outages: _, revision: _ } = after
 
-    gauges_are_fixed = stations.all_changes(before.stations, (_, was, now) => match (was, now) {
-      (some(a), some(b)) => a.bucket == b.bucket and a.zone_name == b.zone_name
-      else => true
-    })
-
-    kept_gauges_are_fixed =
-      tx.keeps_rule("a station keeps its bucket size and its time zone", gauges_are_fixed)
-    proved require kept_gauges_are_fixed
-
-    tips_are_kept = tips.all_old_rows(before.tips, _ => false)
-    kept_tips_are_kept = tx.keeps_rule("a saved tip is never removed", tips_are_kept)
-    proved require kept_tips_are_kept
-
-    no_orphans = stations.all_changes(
-      before.stations,
-      (code, _, now) => now is not none or tips.count_under(code) == 0,
+    // What may change. `keeps_rule` checks these on every write, and `proved require` also proves
+    // that no route can break them.
+    gauge_rule = tx.keeps_rule(
+      "a station keeps its bucket size and its time zone",
+      keeps_gauges(before, after),
     )
-    kept_no_orphans = tx.keeps_rule("a station that has tips is never removed", no_orphans)
-    proved require kept_no_orphans
+    proved require gauge_rule
 
-    own_tips = tips.all_changes(before.tips, ((code, _), _, _) => is_made_by_logger_of(tx, code))
-    tx.guard_rule("only a station's own logger adds its tips", own_tips)
+    tip_rule = tx.keeps_rule("a saved tip is never removed", keeps_tips(before, after))
+    proved require tip_rule
 
-    own_periods = stretches.all_changes(before.stretches, ((code, _), _, now) => {
-      if stations.has(code) { is_made_by_logger_of(tx, code) } else { now is none }
-    })
-
-    tx.guard_rule("only a station's own logger changes its periods", own_periods)
-
-    nothing_is_left = stations.all_changes(
-      before.stations,
-      (code, _, now) => now is not none
-        or (stretches.count_under(code) == 0 and outages.count_under(code) == 0),
+    station_rule = tx.keeps_rule(
+      "a station that has tips is never removed",
+      keeps_stations_with_tips(before, after),
     )
-    tx.guard_rule("a removed station leaves nothing for the next with its code", nothing_is_left)
+    proved require station_rule
 
-    dates_are_safe = not tx.caller_id.starts_with("key:")
-      or stations.all_changes(before.stations, (_, was, now) => was?.first_date == now?.first_date)
-    tx.guard_rule("no logger moves a first date", dates_are_safe)
+    leftover_rule = tx.keeps_rule(
+      "a removed station leaves nothing for the next with its code",
+      leaves_no_leftovers(before, after),
+    )
+    proved require leftover_rule
 
-    outages_are_safe = not tx.caller_id.starts_with("key:")
-      or outages.all_changes(before.outages, (_, _, _) => false)
-    tx.guard_rule("no logger marks or withdraws an outage", outages_are_safe)
+    // Who may change it. `guard_rule` only checks these on every write, since a proof doesn't know
+    // which callers a route lets in.
+    tx.guard_rule("only a station's own logger adds its tips", adds_own_tips(before, after, tx))
+    tx.guard_rule(
+      "only a station's own logger changes its periods",
+      changes_own_periods(before, after, tx),
+    )
 
-    // These are proved and never run, since they would read every row, and load a zone for each
-    // tip.
+    is_logger = logger_key_id(tx) is not none
+    tx.guard_rule("no logger moves a first date", not is_logger or keeps_first_dates(before, after))
+    tx.guard_rule(
+      "no logger marks or withdraws an outage",
+      not is_logger or keeps_outages(before, after),
+    )
+
+    // What's true of every row. These are proved and never run, since they would read all the rows,
+    // and load a zone for each tip.
     if not tx.skips_proof {
       proved require if before.every_tip_has_a_day() { after.every_tip_has_a_day() }
       proved require after.has_no_early_tip_since(before)
@@ -209,7 +204,55 @@ pub State is saved_state.Stored {
   }
 }
 
+fn keeps_gauges(before: State, after: State) -> Bool {
+  after.stations.all_changes(before.stations, (_, was, now) => match (was, now) {
+    (some(a), some(b)) => a.bucket == b.bucket and a.zone_name == b.zone_name
+    else => true
+  })
+}
+
+fn keeps_tips(before: State, after: State) -> Bool {
+  after.tips.all_old_rows(before.tips, _ => false)
+}
+
+// This and the next are `inline` because their rules aren't proved otherwise.
+inline fn keeps_stations_with_tips(before: State, after: State) -> Bool {
+  after.stations.all_changes(before.stations, (code, _, now) => {
+    now is not none or after.tips.count_under(code) == 0
+  })
+}
+
+inline fn leaves_no_leftovers(before: State, after: State) -> Bool {
+  after.stations.all_changes(before.stations, (code, _, now) => {
+    now is not none
+      or (after.stretches.count_under(code) == 0 and after.outages.count_under(code) == 0)
+  })
+}
+
+fn adds_own_tips(before: State, after: State, tx: Tx) -> Bool {
+  after.tips.all_changes(before.tips, ((code, _), _, _) => is_made_by_logger_of(tx, code))
+}
+
+// Whoever removes a station removes its periods too.
+fn changes_own_periods(before: State, after: State, tx: Tx) -> Bool {
+  after.stretches.all_changes(before.stretches, ((code, _), _, now) => {
+    if after.stations.has(code) { is_made_by_logger_of(tx, code) } else { now is none }
+  })
+}
+
+fn keeps_first_dates(before: State, after: State) -> Bool {
+  after.stations.all_changes(before.stations, (_, was, now) => was?.first_date == now?.first_date)
+}
+
+fn keeps_outages(before: State, after: State) -> Bool {
+  after.outages.all_changes(before.outages, (_, _, _) => false)
+}
+
+// Returns none unless the change is a logger's. Only loggers have keys, and the server library
+// names a caller who has one "key:" and then that key's id.
+fn logger_key_id(tx: Tx) -> Str? { tx.caller_id.strip_prefix("key:") }
+
 fn is_made_by_logger_of(tx: Tx, code: Str) -> Bool {
-  key_id = tx.caller_id.strip_prefix("key:") else return false
+  key_id = logger_key_id(tx) else return false
   api_keys.list(tx.members, :team(code)).any(key => key.id == key_id)
 }
