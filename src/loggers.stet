@@ -7,13 +7,14 @@ import time { Date }
 import zone { Zone }
 import server/api_keys
 import server/http { Request, Response, SignedIn }
-import server/rules { Actor }
+import server/rules
+import server/saved_state { Tx }
 import server/verbs { Verbs }
 import ./logger_clock { LoggerClock }
 import ./logger_file
 import ./period { Period }
 import ./reported_time { Given }
-import ./state { database }
+import ./state { State, database }
 import ./tips
 
 // `:finish` saves the tips even if a logger hangs up, as one that never retries may.
@@ -31,18 +32,21 @@ data PostedTips is Json { tips: List<Moment>?, from: Moment?, to: Moment?, date:
 fn post(logger: SignedIn<Text>, request: Request, posted: PostedTips) -> Response {
   given = period_given(posted.from, posted.to, posted.date)
   if given is none { _ = error.check_field("tips", posted.tips, "is needed") }
-  save(logger, rules.caller(logger), request, posted.tips else [], given)
+  batch = Batch.of(posted.tips else [], given)
+  database.write(request, logger, (state, tx) => save(edit state, tx, logger, batch))
 }
 
 fn upload(logger: SignedIn<Text>, request: Request, form: multipart.Form) -> Response {
   [file] = form.files else fail error.bad_request("send exactly one file", code: "bad_file")
   clock = clock_in(form, logger)
   given = period_given(time_in(form, "from", clock), time_in(form, "to", clock), date_in(form))
+  moments = logger_file.read_tips(file.content, clock)
+  batch = Batch.of(moments, given)
 
   // The library can't tell one form from another, so it would call any file under a used key done.
   // A repeat is harmless, since neither a tip nor a period counts twice.
   author = rules.caller(logger).ignore_idempotency_key()
-  save(logger, author, request, logger_file.read_tips(file.content, clock), given)
+  database.write(request, author, (state, tx) => save(edit state, tx, logger, batch))
 }
 
 // An empty field counts as left out. Fails with 400 if it's repeated.
@@ -89,31 +93,28 @@ fn period_given(from: Moment?, to: Moment?, date: Date?) -> Given? {
   }
 }
 
-data Receipt is Json { station: Text, added: Int, duplicates: Int }
+// What one request brings, by either route.
+data Batch { moments: [Moment], given: Given? }
 
-fn save(
-  logger: SignedIn<Text>,
-  author: Actor<Text>,
-  request: Request,
-  moments: [Moment],
-  given: Given?,
-) -> Response {
+// Fails with 413 if there are too many tips.
+fn Batch.of(moments: [Moment], given: Given?) -> Batch {
   if moments.size > tips.max_per_day {
     fail error.new(413, "send at most {tips.max_per_day} tips at a time", code: "too_many_tips")
   }
 
-  database.write(request, author, (state, tx) => {
-    code = api_keys.team_of(tx.members, logger) else panic("a change checks its key first")
-    if given is some(period) {
-      found = state.station(code)
-      reported_time.save(
-        edit state,
-        code,
-        reported_time.checked_period(code, found, period, moments, tx.now),
-      )
-    }
+  Batch { moments, given }
+}
 
-    added = tips.save(edit state, code, moments, tx.now)
-    http.json_of(200, Receipt { station: code, added, duplicates: moments.size - added })
-  })
+data Receipt is Json { station: Text, added: Int, duplicates: Int }
+
+// The period and the tips are in one change, so they're saved together or not at all.
+fn save(edit state: State, tx: Tx, logger: SignedIn<Text>, batch: Batch) -> Response {
+  code = api_keys.team_of(tx.members, logger) else panic("a change checks its key first")
+  if batch.given is some(given) {
+    period = reported_time.checked_period(code, state.station(code), given, batch.moments, tx.now)
+    reported_time.save(edit state, code, period)
+  }
+
+  added = tips.save(edit state, code, batch.moments, tx.now)
+  http.json_of(200, Receipt { station: code, added, duplicates: batch.moments.size - added })
 }
