@@ -1,5 +1,5 @@
 // Coordinators' accounts. Nobody signs up by themselves, so every member is a coordinator. An
-// admin is one too, and adds and removes the others.
+// admin is one too, and can add coordinators, and remove them and any earlier admin.
 import error
 import json { Json }
 import markup
@@ -26,14 +26,18 @@ pub fn add_routes(edit router: http.Router<Text>) {
   })
 }
 
+// A coordinator's role is 0, and the server lets any role from this one up use a `Staff` route.
+// Saved admins have it too, so it can't be raised.
+pub const lowest_admin_role = 1
+
 // Staff can only remove those with a lower role, so a new admin's is above everyone's. The order of
 // ids wouldn't do, since it follows the clock.
 pub fn next_admin_role(everyone: [members.Member]) -> Int {
-  claim result >= 1 and every member in everyone { member.role < result }
+  claim result >= lowest_admin_role and every member in everyone { member.role < result }
 
-  var highest = 0
-  for member in everyone { highest = max(highest, member.role) }
-  highest + 1
+  var role = lowest_admin_role
+  for member in everyone { role = max(role, member.role + 1) }
+  role
 }
 
 // server/members limits the attempts itself.

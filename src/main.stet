@@ -1,9 +1,14 @@
 // A server that turns rain gauges' tips into hourly and observation-day totals.
 //
-// days.stet and totals.stet have the arithmetic, tips.stet joins them to the store,
-// first_dates.stet sets where a record starts, coverage.stet gives each total a status from
-// reported_time.stet and outages.stet, sheet_rows.stet lays out the exports, and state.stet has the
-// data and its rules. NOTES.md lists what must always hold.
+// - Tips arrive at loggers.stet, posted or in a file. logger_file.stet reads a file, and
+//   logger_clock.stet its times. tips.stet saves the tips, and reported_time.stet their period.
+// - days.stet and totals.stet have the arithmetic, and saved_totals.stet applies it to the store.
+//   coverage.stet gives each total a status, from reported_time.stet and outages.stet.
+// - reports.stet sends a day as JSON, and the sheets whose rows sheet_rows.stet chooses.
+// - live.stet serves the storm page. storm.stet makes its table, and standing.stet its marks.
+// - Coordinators manage the network by accounts.stet, stations.stet and keys.stet.
+//   first_dates.stet sets where a station's record starts.
+// - state.stet has the data and its rules, and NOTES.md lists what must always hold.
 
 import cores
 import settings
@@ -45,7 +50,11 @@ fn main() {
   system.private_file_modes()  // so that this machine's other users can't read what it saves
   host = settings.host("HOST") else "127.0.0.1"
   port = settings.port("PORT") else 8080
-  http_config = http.Config { max_body: 65_536, staff_role: 1, logged_params: ["code", "id"] }
+  http_config = http.Config {
+    max_body: 65_536,
+    staff_role: accounts.lowest_admin_role,
+    logged_params: ["code", "id"],
+  }
 
   // A browser's event streams and download links can only sign in with a cookie.
   options = saved_state.Options { members: members.Options { token_transport: :cookie } }
