@@ -22,10 +22,8 @@ pub fn read_tips(content: [u8], clock: LoggerClock?) -> List<Moment> {
 // A file's tips, and what the checks of the whole file need to know about their rows.
 data Contents { tips: List<Moment> = [], shapes: List<Shape> = [], cut_off_line: Int? = none }
 
-// `line` is the one on which the row starts.
-data Row { line: Int, cells: [Text] }
-
-fn Row.first_cell(self) -> Str { @cells[0].trim() }
+// A row that isn't blank. `line` is the one on which it starts, and `first_cell` is trimmed.
+data Row { line: Int, cells: [Text], first_cell: Str }
 
 fn Row.count_times(self) -> Int { @cells.sum(cell => timestamps.count_in(cell)) }
 
@@ -33,12 +31,12 @@ fn Row.count_times(self) -> Int { @cells.sum(cell => timestamps.count_in(cell)) 
 fn read_rows(file: Str, clock: LoggerClock?) -> Contents {
   var reader = csv.reader(file, ','), is_first = true, header = Header {}, contents = Contents {}
   while (reader.next() catch e { fail bad_line(e.line, e.kind.message()) }) {
-    row = Row { line: reader.line, cells: reader.row }
     may_be_header = replace(edit is_first, false)
-    if row.cells.all(cell => cell.is_blank()) { continue }
-    if has_stray_quote(row) { fail stray_quote(row.line) }
+    if reader.row.all(cell => cell.is_blank()) { continue }
 
-    if may_be_header and row.first_cell().equals_no_case_ascii("timestamp") {
+    row = Row { line: reader.line, cells: reader.row, first_cell: reader.row[0].trim() }
+    if has_stray_quote(row) { fail stray_quote(row.line) }
+    if may_be_header and row.first_cell.equals_no_case_ascii("timestamp") {
       header = header_in(row)
     } else {
       contents.tips.push(tip_in(row, header, clock))
@@ -67,7 +65,7 @@ fn header_in(row: Row) -> Header {
 }
 
 fn tip_in(row: Row, header: Header, clock: LoggerClock?) -> Moment {
-  tip = logger_clock.read(row.first_cell(), clock) catch e {
+  tip = logger_clock.read(row.first_cell, clock) catch e {
     fail bad_line(row.line, "must start with {e.wanted(clock)}")
   }
 
@@ -80,7 +78,7 @@ fn tip_in(row: Row, header: Header, clock: LoggerClock?) -> Moment {
 
 // A stray quote takes the rows after it into its own cell.
 fn has_stray_quote(row: Row) -> Bool {
-  row.cells.any(cell => timestamps.count_in(cell.cut('\n').1 else "") > 0)
+  row.cells.any(cell => cell.cut('\n').1 is some(rest) and timestamps.count_in(rest) > 0)
 }
 
 fn stray_quote(line: Int) -> error.Error {
@@ -95,7 +93,7 @@ fn may_have_decimal_comma(row: Row, header: Header) -> Bool {
   if row.cells.size <= header.columns { return false }
   next = row.cells.get(1) else return false
   run = next.bytes.skip(0, digits)
-  timestamps.ends_at_second(row.first_cell()) and run > 0 and not next[run..].starts_with(".")
+  timestamps.ends_at_second(row.first_cell) and run > 0 and not next[run..].starts_with(".")
 }
 
 fn decimal_comma(line: Int) -> error.Error {
@@ -136,8 +134,7 @@ fn joined_rows(line: Int) -> error.Error { bad_line(line, "two rows have run tog
 // A timestamp that has lost its offset, its offset's minutes or some of its fraction still looks
 // whole. Only what follows it shows that it is.
 fn may_be_cut_off(row: Row, file: Str) -> Bool {
-  timestamp = row.first_cell()
-  row.cells.size == 1 and file.ends_with(timestamp) and timestamps.could_go_on(timestamp)
+  row.cells.size == 1 and file.ends_with(row.first_cell) and timestamps.could_go_on(row.first_cell)
 }
 
 fn cut_off(line: Int) -> error.Error {

@@ -11,7 +11,8 @@ const second_end = "2026-10-25T01:30:00".size
 const in_fraction = ascii_set(".0123456789")
 
 // How often something like 2026-10-25T01:30 is in the text, whatever is on either side of it.
-pub fn count_in(text: [u8]) -> Int {
+// It's `inline` because a file can have a million cells, most of them too short to look at.
+pub inline fn count_in(text: [u8]) -> Int {
   var count = 0
   for start in 0..=text.size - minute_end {
     found = text[start..start + minute_end]
